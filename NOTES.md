@@ -1,0 +1,16 @@
+# Notes
+
+## Open questions about the spec
+- **What is a coordinate?** The spec doesn't say. Here it's an Int, so that no rounding can put a point on the wrong side of an edge. Callers scale degrees or meters to the unit that they need.
+- **Must the region be a square?** Screens and maps seldom are, so any rectangle is accepted. Cells have the region's shape, to within one unit.
+- **What is the density threshold?** It's taken to be points per area, given with each query, and not a share of the total.
+- **Which of several nested dense cells is the hot spot?** The smallest, since one busy point can make a huge cell dense on average.
+
+## Rules that must always hold
+1. No point is lost or counted twice: the counts in all cells add up exactly to the points accepted.
+2. The map never has more nodes than its budget.
+3. The true count of any rectangle lies within the bounds that I'm given for it.
+4. A cell is called a hot spot only when its guaranteed count meets the density threshold.
+5. Every point in the region is accepted, however full the map is. One outside it is refused, and changes nothing.
+6. Detail follows the crowd: a full budget never stops a newly crowded place from being refined.
+7. A raster of the whole region adds up to the points accepted, apart from rounding.
