@@ -1,0 +1,73 @@
+// Points and rectangles on a grid of whole numbers.
+
+pub data Point { x: Int, y: Int }
+
+// The points with x0 <= x < x1 and y0 <= y < y1. It's empty if x1 <= x0 or y1 <= y0.
+pub data Rect { x0: Int, y0: Int, x1: Int, y1: Int }
+
+pub fn Point.new(x: Int, y: Int) -> Point { Point { x, y } }
+
+pub fn Rect.new(x0: Int, y0: Int, x1: Int, y1: Int) -> Rect { Rect { x0, y0, x1, y1 } }
+
+pub Point is Shown {
+  fn text(self) -> Text { "({@x}, {@y})" }
+}
+
+pub Rect is Shown {
+  fn text(self) -> Text { "{@x0}..{@x1} x {@y0}..{@y1}" }
+}
+
+pub fn Rect.has(self, point: Point) -> Bool { @x0 <= point.x < @x1 and @y0 <= point.y < @y1 }
+
+pub fn Rect.is_empty(self) -> Bool { @x1 <= @x0 or @y1 <= @y0 }
+
+// Whether no edge of `inner` is outside `outer`.
+pub fn encloses(outer: Rect, inner: Rect) -> Bool {
+  outer.x0 <= inner.x0 and inner.x1 <= outer.x1 and outer.y0 <= inner.y0 and inner.y1 <= outer.y1
+}
+
+// Whether some point is in both.
+pub fn overlaps(a: Rect, b: Rect) -> Bool {
+  max(a.x0, b.x0) < min(a.x1, b.x1) and max(a.y0, b.y0) < min(a.y1, b.y1)
+}
+
+// Whether the width and the height are Ints, and aren't negative.
+pub fn is_measurable(rect: Rect) -> Bool {
+  0 <= i128(rect.x1) - rect.x0 <= Int.max_value()
+    and 0 <= i128(rect.y1) - rect.y0 <= Int.max_value()
+}
+
+// A rectangle that can be measured and divided with no overflow.
+pub type Tile = Rect where is_measurable(it)
+
+pub fn area(tile: Tile) -> i128 { i128(tile.x1 - tile.x0) * (tile.y1 - tile.y0) }
+
+// Whether its quarters would be smaller than it is.
+pub fn is_divisible(tile: Tile) -> Bool { tile.x1 - tile.x0 > 1 or tile.y1 - tile.y0 > 1 }
+
+// Quadrants 1 and 3 have the larger x, and 2 and 3 the larger y.
+pub type Quadrant = Int where 0 <= it < 4
+
+fn middle(tile: Tile) -> Point {
+  Point(tile.x0 + (tile.x1 - tile.x0) / 2, tile.y0 + (tile.y1 - tile.y0) / 2)
+}
+
+// A tile that's one unit wide or high has two empty quarters.
+pub fn quarter(tile: Tile, quadrant: Quadrant) -> Tile {
+  claim encloses(tile, result)
+
+  Point { x, y } = middle(tile)
+  (x0, x1) = if quadrant % 2 == 0 { (tile.x0, x) } else { (x, tile.x1) }
+  (y0, y1) = if quadrant < 2 { (tile.y0, y) } else { (y, tile.y1) }
+  Rect { x0, y0, x1, y1 }
+}
+
+pub fn quadrant_of(tile: Tile, point: Point) -> Quadrant {
+  // Each of a tile's points is in that quarter, and in no other.
+  claim if tile.has(point) {
+    every quadrant in 0..4 { quarter(tile, quadrant).has(point) == (quadrant == result) }
+  }
+
+  Point { x, y } = middle(tile)
+  Int(point.x >= x) + 2 * Int(point.y >= y)
+}
