@@ -1,0 +1,43 @@
+fn DensityMap.add_times(edit self, point: Point, times: Int) {
+  for _ in 0..times { @add(point) }
+}
+
+test "a cell splits when it has absorbed enough, and keeps those points" {
+  var map = DensityMap(Rect(0, 0, 8, 8), node_budget: 100, split_at: 3)
+  map.add_times(Point(7, 0), 2)
+  expect map.node_count == 1
+  map.add(Point(7, 0))
+  expect map.node_count == 5
+  map.add(Point(4, 3))
+  expect map.total() == 4 and map.root.count == 3
+  expect map.root.children.map(child => child.count) == [0, 1, 0, 0]
+}
+
+test "a cell of one unit never splits" {
+  var map = DensityMap(Rect(0, 0, 2, 2), node_budget: 100, split_at: 1)
+  map.add_times(Point(1, 1), 50)
+  expect map.node_count == 5 and map.total() == 50
+}
+
+test "a small budget is used as far as it goes, and every point is accepted" {
+  (budget, nodes) = each((1, 1), (4, 1), (5, 5), (8, 5), (9, 9))
+  var map = DensityMap(Rect(0, 0, 64, 64), budget, split_at: 1), most = 0
+  for _ in 0..500 {
+    map.add(Point(9, 9))
+    most = max(most, map.node_count)
+  }
+
+  expect most == nodes and map.total() == 500
+}
+
+test "a point outside the region is refused" {
+  var map = DensityMap(Rect(-4, -4, 4, 4), node_budget: 9)
+  point = each(Point(4, 0), Point(0, 4), Point(-5, 0), Point(0, Int.min_value()))
+  expect map.add(point) fails OutsideRegion { .. }
+  expect map.total() == 0
+}
+
+expect DensityMap(Rect(0, 0, 0, 5), 9) fails :empty
+expect DensityMap(Rect(0, 5, 5, 0), 9) fails :empty
+expect DensityMap(Rect(-1, 0, Int.max_value(), 1), 9) fails :too_large
+expect "{OutsideRegion { point: Point(4, -1) }}" == "the point (4, -1) is outside the map's region"

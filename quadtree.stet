@@ -1,0 +1,52 @@
+// A quadtree of counts. Its caller decides when a cell is full, and when a family is light.
+
+import ./geometry { Point, Quadrant, Tile, is_divisible, quadrant_of, quarter }
+
+// A node and all the nodes below it are a family.
+pub type Node {
+  pub readonly tile: Tile,
+  // The points that are known to be in the tile, but not in which of its quarters.
+  pub readonly count: Int = 0,
+  // The counts of the whole family.
+  pub readonly weight: Int = 0,
+  pub readonly children: List<Node> = [],
+}
+  claim 0 <= @count <= @weight
+  claim @weight == @count + @children.sum(child => child.weight)
+  claim @children.size == 0 or @children.size == 4
+  claim every quadrant, child in @children { child.tile == quarter(@tile, quadrant) }
+  claim if @tile.is_empty() { @weight == 0 }
+
+// What became of the leaf that counted a point.
+pub type Outcome = counted | split | needs_room
+
+pub spec fn family_size(node: Node) -> Int {
+  claim result >= 1
+
+  1 + node.children.sum(child => family_size(child))
+}
+
+pub fn Node.new(tile: Tile) -> Node { Node { tile } }
+
+// Counts a point in the leaf that has it, which splits if its count has reached the threshold.
+pub fn Node.add(edit self, point: Point, threshold: Int, has_room: Bool) -> Outcome {
+  proved require @tile.has(point)
+  claim @tile == old @tile and @weight == old @weight + 1
+  claim family_size(self) == family_size(old self) + if result is :split { 4 } else { 0 }
+  claim if result is :split { has_room }
+
+  @weight += 1
+  if not @children.is_empty() {
+    return @children[quadrant_of(@tile, point)].add(point, threshold, has_room)
+  }
+
+  @count += 1
+  if @count < threshold or not is_divisible(@tile) { return :counted }
+  if not has_room { return :needs_room }
+  @children = empty_quarters(@tile)
+  :split
+}
+
+fn empty_quarters(tile: Tile) -> List<Node> {
+  [Node(quarter(tile, 0)), Node(quarter(tile, 1)), Node(quarter(tile, 2)), Node(quarter(tile, 3))]
+}
