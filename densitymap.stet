@@ -20,7 +20,7 @@ pub type DensityMap {
   // The most cells that the map may have, counting those that have been split.
   pub readonly node_budget: Positive,
   pub readonly node_count: Int = 1,
-  // The count at which a cell splits.
+  // A cell splits when its count reaches this, and a family with less is folded. It only rises.
   pub readonly split_threshold: Positive,
 }
   claim @node_count == family_size(@root)
@@ -73,4 +73,16 @@ pub fn DensityMap.add(edit self, point: Point) fails OutsideRegion {
 
   outcome = @root.add(point, @split_threshold, has_room: @node_budget - @node_count >= 4)
   if outcome is :split { @node_count += 4 }
+
+  // The threshold keeps up with a node's fair share of the total, even while there's room.
+  is_outgrown = i128(@split_threshold) * @node_budget < @root.weight
+  if outcome is :needs_room or is_outgrown { @coarsen() }
+}
+
+// Raises the threshold, and folds the families that it leaves behind. That visits every node, but
+// the threshold rises by an eighth each time, so it's done only about six times as the total
+// doubles.
+fn DensityMap.coarsen(edit self) {
+  @split_threshold += @split_threshold.ceil_div(8)
+  @node_count -= @root.fold(@split_threshold)
 }

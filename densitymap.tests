@@ -41,3 +41,21 @@ expect DensityMap(Rect(0, 0, 0, 5), 9) fails :empty
 expect DensityMap(Rect(0, 5, 5, 0), 9) fails :empty
 expect DensityMap(Rect(-1, 0, Int.max_value(), 1), 9) fails :too_large
 expect "{OutsideRegion { point: Point(4, -1) }}" == "the point (4, -1) is outside the map's region"
+
+test "a light family folds as the total grows, though there's room for it" {
+  var map = DensityMap(Rect(0, 0, 4, 4), node_budget: 100, split_at: 2)
+  map.add_times(Point(0, 0), 5)
+  map.add_times(Point(3, 3), 295)
+  expect map.node_count == 13 and map.root.children[0].count == 2
+  map.add(Point(3, 3))
+  expect map.split_threshold == 4
+  expect map.node_count == 9 and map.root.children[0].count == 3
+}
+
+test "a full map gives up old detail for a new crowd" {
+  var map = DensityMap(Rect(0, 0, 4, 4), node_budget: 9, split_at: 2)
+  map.add_times(Point(0, 0), 5)
+  expect map.root.children.map(child => child.children.size) == [4, 0, 0, 0]
+  map.add_times(Point(3, 3), 4)
+  expect map.root.children.map(child => child.children.size) == [0, 0, 0, 4]
+}

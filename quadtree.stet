@@ -50,3 +50,23 @@ pub fn Node.add(edit self, point: Point, threshold: Int, has_room: Bool) -> Outc
 fn empty_quarters(tile: Tile) -> List<Node> {
   [Node(quarter(tile, 0)), Node(quarter(tile, 1)), Node(quarter(tile, 2)), Node(quarter(tile, 3))]
 }
+
+// Folds each family that weighs less than the threshold into one leaf, and returns how many nodes
+// that freed.
+pub fn Node.fold(edit self, threshold: Int) -> Int {
+  claim @tile == old @tile and @weight == old @weight
+  claim result >= 0 and family_size(self) == family_size(old self) - result
+  claim if @weight < threshold { @children.is_empty() }
+  claim terminates
+
+  var freed = 0
+  for edit child in @children { freed += child.fold(threshold) }
+  if @weight < threshold {
+    // The children are lighter still, so they're all leaves by now.
+    freed += @children.size
+    @children = []
+    @count = @weight
+  }
+
+  freed
+}
