@@ -13,6 +13,7 @@ pub type Point = geometry.Point
 // The points with x0 <= x < x1 and y0 <= y < y1.
 pub type Rect = geometry.Rect
 
+pub type Cell = quadtree.Cell
 pub type Positive = Int where it >= 1
 
 pub type DensityMap {
@@ -85,4 +86,15 @@ pub fn DensityMap.add(edit self, point: Point) fails OutsideRegion {
 fn DensityMap.coarsen(edit self) {
   @split_threshold += @split_threshold.ceil_div(8)
   @node_count -= @root.fold(@split_threshold)
+}
+
+// Lists every cell, each before its quarters. A cell that's one unit wide or high splits into two
+// halves and two empty cells.
+pub fn DensityMap.cells(self) -> List<Cell> {
+  claim result.sum(cell => cell.count) == @total()
+  claim result.size == @node_count <= @node_budget
+
+  var cells = List<Cell>()
+  @root.list_cells(edit cells)
+  cells
 }

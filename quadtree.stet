@@ -1,6 +1,6 @@
 // A quadtree of counts. Its caller decides when a cell is full, and when a family is light.
 
-import ./geometry { Point, Quadrant, Tile, is_divisible, quadrant_of, quarter }
+import ./geometry { Point, Quadrant, Rect, Tile, is_divisible, quadrant_of, quarter }
 
 // A node and all the nodes below it are a family.
 pub type Node {
@@ -60,6 +60,8 @@ pub fn Node.fold(edit self, threshold: Int) -> Int {
   claim terminates
 
   var freed = 0
+
+  // allow(deep-input): each level halves the sides of a tile, so there are at most 64.
   for edit child in @children { freed += child.fold(threshold) }
   if @weight < threshold {
     // The children are lighter still, so they're all leaves by now.
@@ -69,4 +71,31 @@ pub fn Node.fold(edit self, threshold: Int) -> Int {
   }
 
   freed
+}
+
+// What callers are told about a node.
+pub data Cell {
+  rect: Rect,
+  // The points that it holds itself, and not in a smaller cell.
+  count: Int,
+  // The points that are certainly in it, which are its own and those of the cells inside it.
+  guaranteed: Int,
+  is_split: Bool,
+}
+
+pub fn Node.cell(self) -> Cell {
+  Cell { rect: @tile, count: @count, guaranteed: @weight, is_split: not @children.is_empty() }
+}
+
+pub fn Node.list_cells(self, edit cells: List<Cell>) {
+  claim cells.size == old cells.size + family_size(self)
+  claim cells.sum(cell => cell.count) == (old cells).sum(cell => cell.count) + @weight
+
+  cells.push(@cell())
+  for at, child in @children {
+    invariant cells.sum(cell => cell.count)
+      == (old cells).sum(cell => cell.count) + @count + @children[..at].sum(done => done.weight)
+
+    child.list_cells(edit cells)
+  }
 }
