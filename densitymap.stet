@@ -6,13 +6,14 @@
 pub module
 
 import ./geometry { is_measurable }
-import ./quadtree { Node, family_size }
+import ./quadtree { Node, count_enclosed, count_overlapped, family_size }
 
 pub type Point = geometry.Point
 
 // The points with x0 <= x < x1 and y0 <= y < y1.
 pub type Rect = geometry.Rect
 
+pub type Bounds = quadtree.Bounds
 pub type Cell = quadtree.Cell
 pub type Positive = Int where it >= 1
 
@@ -23,9 +24,19 @@ pub type DensityMap {
   pub readonly node_count: Int = 1,
   // A cell splits when its count reaches this, and a family with less is folded. It only rises.
   pub readonly split_threshold: Positive,
+  // Every point that was accepted. Only claims can read this, and it's never stored.
+  pub readonly accepted: ProofOnly<List<Point>> = proof_only([]),
 }
   claim @node_count == family_size(@root)
   claim @node_count <= @node_budget
+  claim @root.weight == @accepted.size
+  claim every rect: Rect {
+    count_enclosed(@root, rect) <= true_count(@accepted, rect) <= count_overlapped(@root, rect)
+  }
+
+pub spec fn true_count(points: [Point], rect: Rect) -> Int {
+  points.count(point => rect.x0 <= point.x < rect.x1 and rect.y0 <= point.y < rect.y1)
+}
 
 pub type BadRegion = empty | too_large
 
@@ -62,16 +73,21 @@ pub fn DensityMap.new(region: Rect, node_budget: Positive, split_at: Positive = 
 pub fn DensityMap.region(self) -> Rect { @root.tile }
 
 // How many points have been accepted.
-pub fn DensityMap.total(self) -> Int { @root.weight }
+pub fn DensityMap.total(self) -> Int {
+  claim result == @accepted.size
+
+  @root.weight
+}
 
 // Counts a point. One that's outside the region is refused, and changes nothing.
 pub fn DensityMap.add(edit self, point: Point) fails OutsideRegion {
   claim succeeds == @region().has(point)
-  claim if succeeds { @total() == (old self).total() + 1 } else { identical(self, old self) }
+  claim if succeeds { @accepted == old @accepted + [point] } else { identical(self, old self) }
   claim @region() == (old self).region() and @node_budget == old @node_budget
 
   if not @root.tile.has(point) { fail OutsideRegion { point } }
 
+  @accepted = proof_only(@accepted + [point])
   outcome = @root.add(point, @split_threshold, has_room: @node_budget - @node_count >= 4)
   if outcome is :split { @node_count += 4 }
 
@@ -97,4 +113,14 @@ pub fn DensityMap.cells(self) -> List<Cell> {
   var cells = List<Cell>()
   @root.list_cells(edit cells)
   cells
+}
+
+// Bounds how many of the accepted points are in a rectangle, which may reach outside the region.
+// The bounds differ by the counts of the cells that its edge cuts through.
+pub fn DensityMap.bounds(self, rect: Rect) -> Bounds {
+  claim result.lower <= true_count(@accepted, rect) <= result.upper
+  claim result.lower == count_enclosed(@root, rect)
+    and result.upper == count_overlapped(@root, rect)
+
+  @root.bounds(rect)
 }

@@ -1,6 +1,8 @@
 // A quadtree of counts. Its caller decides when a cell is full, and when a family is light.
 
-import ./geometry { Point, Quadrant, Rect, Tile, is_divisible, quadrant_of, quarter }
+import ./geometry {
+  Point, Quadrant, Rect, Tile, encloses, is_divisible, overlaps, quadrant_of, quarter,
+}
 
 // A node and all the nodes below it are a family.
 pub type Node {
@@ -34,6 +36,13 @@ pub fn Node.add(edit self, point: Point, threshold: Int, has_room: Bool) -> Outc
   claim @tile == old @tile and @weight == old @weight + 1
   claim family_size(self) == family_size(old self) + if result is :split { 4 } else { 0 }
   claim if result is :split { has_room }
+  claim every rect: Rect {
+    count_enclosed(self, rect) <= count_enclosed(old self, rect) + Int(rect.has(point))
+  }
+
+  claim every rect: Rect {
+    count_overlapped(self, rect) >= count_overlapped(old self, rect) + Int(rect.has(point))
+  }
 
   @weight += 1
   if not @children.is_empty() {
@@ -58,6 +67,7 @@ pub fn Node.fold(edit self, threshold: Int) -> Int {
   claim result >= 0 and family_size(self) == family_size(old self) - result
   claim if @weight < threshold { @children.is_empty() }
   claim terminates
+  claim every rect: Rect { is_no_tighter(self, old self, rect) }
 
   var freed = 0
 
@@ -68,6 +78,9 @@ pub fn Node.fold(edit self, threshold: Int) -> Int {
     freed += @children.size
     @children = []
     @count = @weight
+    prove every rect: Rect { is_no_tighter(self, old self, rect) } by {
+      whole_families(old self, rect)
+    }
   }
 
   freed
@@ -97,5 +110,59 @@ pub fn Node.list_cells(self, edit cells: List<Cell>) {
       == (old cells).sum(cell => cell.count) + @count + @children[..at].sum(done => done.weight)
 
     child.list_cells(edit cells)
+  }
+}
+
+// A true count is at least `lower` and at most `upper`.
+pub data Bounds { lower: Int, upper: Int }
+
+// The counts of the family's nodes that lie wholly inside the rectangle.
+pub spec fn count_enclosed(node: Node, rect: Rect) -> Int {
+  (if encloses(rect, node.tile) { node.count } else { 0 })
+    + node.children.sum(child => count_enclosed(child, rect))
+}
+
+// The counts of the family's nodes that share a point with the rectangle.
+pub spec fn count_overlapped(node: Node, rect: Rect) -> Int {
+  (if overlaps(rect, node.tile) { node.count } else { 0 })
+    + node.children.sum(child => count_overlapped(child, rect))
+}
+
+// Whether a rectangle's bounds after a change take in its bounds from before.
+spec fn is_no_tighter(after: Node, before: Node, rect: Rect) -> Bool {
+  count_enclosed(after, rect) <= count_enclosed(before, rect)
+    and count_overlapped(after, rect) >= count_overlapped(before, rect)
+}
+
+// Only looks below the nodes that the rectangle's edge cuts through.
+pub fn Node.bounds(self, rect: Rect) -> Bounds {
+  claim result.lower == count_enclosed(self, rect)
+  claim result.upper == count_overlapped(self, rect)
+
+  proof whole_families(self, rect)
+  if encloses(rect, @tile) { return Bounds { lower: @weight, upper: @weight } }
+  if not overlaps(rect, @tile) { return Bounds { lower: 0, upper: 0 } }
+
+  var lower = 0, upper = @count
+  for child in @children {
+    part = child.bounds(rect)
+    lower += part.lower
+    upper += part.upper
+  }
+
+  Bounds { lower, upper }
+}
+
+// A rectangle that doesn't cut a tile takes all of its family, or none.
+proof fn whole_families(node: Node, rect: Rect) {
+  claim 0 <= count_enclosed(node, rect) <= count_overlapped(node, rect) <= node.weight
+  claim if encloses(rect, node.tile) { count_enclosed(node, rect) == node.weight }
+  claim if not overlaps(rect, node.tile) { count_overlapped(node, rect) == 0 }
+
+  if not node.children.is_empty() {
+    whole_families(node.children[0], rect)
+    whole_families(node.children[1], rect)
+    whole_families(node.children[2], rect)
+    whole_families(node.children[3], rect)
   }
 }

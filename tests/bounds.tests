@@ -1,0 +1,50 @@
+import densitymap { Bounds, DensityMap, Point, Rect }
+import ./streams { Coordinate, Stream, is_in }
+
+test "the true count is within the bounds, after each point" (
+  stream: Stream,
+  xs: [Coordinate; 2],
+  ys: [Coordinate; 2],
+) {
+  rect = Rect(min(xs[0], xs[1]), min(ys[0], ys[1]), max(xs[0], xs[1]), max(ys[0], ys[1]))
+  var map = stream.empty_map(), inside = 0
+  for point in stream.points() {
+    map.add(point)
+    if is_in(point, rect) { inside += 1 }
+    bounds = map.bounds(rect)
+    expect bounds.lower <= inside <= bounds.upper
+  }
+}
+
+// The root holds 2 points, its first quarter holds 2, and the unit cell at (1, 1) holds 3.
+fn seven_in_one_place() -> DensityMap {
+  var map = DensityMap(Rect(0, 0, 4, 4), node_budget: 100, split_at: 2)
+  for _ in 0..7 { map.add(Point(1, 1)) }
+  map
+}
+
+test "points that stayed with a parent are only in the upper bound" {
+  map = seven_in_one_place()
+  expect map.bounds(Rect(0, 0, 2, 2)) == Bounds { lower: 5, upper: 7 }
+  expect map.bounds(Rect(1, 1, 3, 3)) == Bounds { lower: 3, upper: 7 }
+  expect map.bounds(Rect(0, 0, 1, 4)) == Bounds { lower: 0, upper: 4 }
+  expect map.bounds(Rect(2, 0, 4, 4)) == Bounds { lower: 0, upper: 2 }
+}
+
+test "a rectangle around the region has exactly the total" {
+  everything = Rect(Int.min_value(), Int.min_value(), Int.max_value(), Int.max_value())
+  expect seven_in_one_place().bounds(each(Rect(0, 0, 4, 4), everything))
+    == Bounds { lower: 7, upper: 7 }
+}
+
+test "a rectangle that's outside, empty or inside out has nothing" {
+  rect = each(Rect(4, 0, 9, 4), Rect(1, 0, 1, 4), Rect(4, 4, 0, 0))
+  expect seven_in_one_place().bounds(rect) == Bounds { lower: 0, upper: 0 }
+}
+
+test "the largest region is refined down to a single point" {
+  most = Int.max_value()
+  var map = DensityMap(Rect(0, 0, most, most), node_budget: most, split_at: 1)
+  for _ in 0..100 { map.add(Point(most - 1, most - 1)) }
+  expect map.bounds(Rect(most - 1, most - 1, most, most)) == Bounds { lower: 100 - 63, upper: 100 }
+}
