@@ -6,6 +6,7 @@
 pub module
 
 import ./geometry { is_measurable }
+import ./hot_spots { meets }
 import ./quadtree { Node, count_enclosed, count_overlapped, family_size }
 
 pub type Point = geometry.Point
@@ -15,6 +16,7 @@ pub type Rect = geometry.Rect
 
 pub type Bounds = quadtree.Bounds
 pub type Cell = quadtree.Cell
+pub type Density = hot_spots.Density
 pub type Positive = Int where it >= 1
 
 pub type DensityMap {
@@ -123,4 +125,16 @@ pub fn DensityMap.bounds(self, rect: Rect) -> Bounds {
     and result.upper == count_overlapped(@root, rect)
 
   @root.bounds(rect)
+}
+
+// Lists the cells whose guaranteed counts meet a density, densest first. Where such cells are
+// nested it gives only the smallest, so no two hot spots overlap.
+pub fn DensityMap.hot_spots(self, density: Density) -> List<Cell> {
+  claim is_permutation(result, hot_spots.smallest_dense(@root, density))
+  claim every spot in result { meets(density, spot.guaranteed, spot.rect) }
+
+  // There are no false alarms: that many points really did land there.
+  claim every spot in result { spot.guaranteed <= true_count(@accepted, spot.rect) }
+
+  hot_spots.find(@root, density)
 }

@@ -154,7 +154,7 @@ pub fn Node.bounds(self, rect: Rect) -> Bounds {
 }
 
 // A rectangle that doesn't cut a tile takes all of its family, or none.
-proof fn whole_families(node: Node, rect: Rect) {
+pub proof fn whole_families(node: Node, rect: Rect) {
   claim 0 <= count_enclosed(node, rect) <= count_overlapped(node, rect) <= node.weight
   claim if encloses(rect, node.tile) { count_enclosed(node, rect) == node.weight }
   claim if not overlaps(rect, node.tile) { count_overlapped(node, rect) == 0 }

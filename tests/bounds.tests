@@ -1,5 +1,5 @@
 import densitymap { Bounds, DensityMap, Point, Rect }
-import ./streams { Coordinate, Stream, is_in }
+import ./streams { Coordinate, Stream, is_in, seven_in_one_place }
 
 test "the true count is within the bounds, after each point" (
   stream: Stream,
@@ -14,13 +14,6 @@ test "the true count is within the bounds, after each point" (
     bounds = map.bounds(rect)
     expect bounds.lower <= inside <= bounds.upper
   }
-}
-
-// The root holds 2 points, its first quarter holds 2, and the unit cell at (1, 1) holds 3.
-fn seven_in_one_place() -> DensityMap {
-  var map = DensityMap(Rect(0, 0, 4, 4), node_budget: 100, split_at: 2)
-  for _ in 0..7 { map.add(Point(1, 1)) }
-  map
 }
 
 test "points that stayed with a parent are only in the upper bound" {

@@ -1,4 +1,4 @@
-// Generated maps and streams, for the other tests in this folder.
+// Maps and streams of points, for the other tests in this folder.
 
 import densitymap { DensityMap, Point, Rect }
 
@@ -32,3 +32,10 @@ pub fn is_in(point: Point, rect: Rect) -> Bool {
 }
 
 pub fn area(rect: Rect) -> Int { (rect.x1 - rect.x0) * (rect.y1 - rect.y0) }
+
+// The root holds 2 points, its first quarter holds 2, and the unit cell at (1, 1) holds 3.
+pub fn seven_in_one_place() -> DensityMap {
+  var map = DensityMap(Rect(0, 0, 4, 4), node_budget: 100, split_at: 2)
+  for _ in 0..7 { map.add(Point(1, 1)) }
+  map
+}

@@ -1,0 +1,77 @@
+// Finds the smallest cells that are certainly dense.
+
+import ./geometry { Rect, Tile, area }
+import ./quadtree { Cell, Node, count_enclosed, whole_families }
+
+// So many points for each `per_area` square units. It's a fraction so that comparisons are exact.
+pub data Density { points: Int, per_area: Int = 1 } where points >= 1 and per_area >= 1
+
+pub spec fn meets(density: Density, count: Int, rect: Rect) -> Bool {
+  rect.x0 < rect.x1
+    and rect.y0 < rect.y1
+    and count * density.per_area >= density.points * ((rect.x1 - rect.x0) * (rect.y1 - rect.y0))
+}
+
+// The cells of a family that meet the density, and have no cell below them that does.
+pub spec fn smallest_dense(node: Node, density: Density) -> [Cell] {
+  below = node.children.flat_map(child => smallest_dense(child, density))
+  if below.size == 0 and meets(density, node.weight, node.tile) { [node.cell()] } else { below }
+}
+
+fn is_dense(count: Int, tile: Tile, density: Density) -> Bool {
+  proved require count >= 0
+  claim result == meets(density, count, tile)
+
+  // This divides because the area times the points could overflow even an i128.
+  not tile.is_empty() and i128(count) * density.per_area / area(tile) >= density.points
+}
+
+fn collect(node: Node, density: Density, edit spots: List<Cell>) {
+  claim spots == old spots + smallest_dense(node, density)
+
+  found_before = spots.size
+  for at, child in node.children {
+    invariant spots
+      == old spots + node.children[..at].flat_map(done => smallest_dense(done, density))
+
+    collect(child, density, edit spots)
+  }
+
+  if spots.size == found_before and is_dense(node.weight, node.tile, density) {
+    spots.push(node.cell())
+  }
+}
+
+// Returns them densest first.
+pub fn find(root: Node, density: Density) -> List<Cell> {
+  claim is_permutation(result, smallest_dense(root, density))
+  claim every spot in result { is_certain(spot, root, density) }
+
+  var spots = List<Cell>()
+  collect(root, density, edit spots)
+  proof all_are_certain(root, density)
+  spots.sort_by(spot => -F64(spot.guaranteed) / F64(area(spot.rect)))
+  spots
+}
+
+// Whether a spot meets the density with points that the family has wholly inside it.
+spec fn is_certain(spot: Cell, node: Node, density: Density) -> Bool {
+  meets(density, spot.guaranteed, spot.rect) and spot.guaranteed <= count_enclosed(node, spot.rect)
+}
+
+proof fn all_are_certain(node: Node, density: Density) {
+  claim every spot in smallest_dense(node, density) { is_certain(spot, node, density) }
+
+  whole_families(node, node.tile)
+  prove every child in node.children {
+    every rect: Rect { count_enclosed(child, rect) >= 0 }
+  } by {
+    whole_families(child, rect)
+  }
+
+  prove every child in node.children {
+    every spot in smallest_dense(child, density) { is_certain(spot, node, density) }
+  } by {
+    all_are_certain(child, density)
+  }
+}
