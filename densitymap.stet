@@ -8,6 +8,7 @@ pub module
 import ./geometry { is_measurable }
 import ./hot_spots { meets }
 import ./quadtree { Node, count_enclosed, count_overlapped, family_size }
+import ./raster
 
 pub type Point = geometry.Point
 
@@ -17,6 +18,8 @@ pub type Rect = geometry.Rect
 pub type Bounds = quadtree.Bounds
 pub type Cell = quadtree.Cell
 pub type Density = hot_spots.Density
+pub type Raster = raster.Raster
+pub type BadRaster = raster.BadRaster
 pub type Positive = Int where it >= 1
 
 pub type DensityMap {
@@ -137,4 +140,11 @@ pub fn DensityMap.hot_spots(self, density: Density) -> List<Cell> {
   claim every spot in result { spot.guaranteed <= true_count(@accepted, spot.rect) }
 
   hot_spots.find(@root, density)
+}
+
+// Cuts a view into equal pixels, and estimates how many points are in each. The view may be the
+// region, a part of it or something larger. Each pixel takes eight bytes.
+pub fn DensityMap.raster(self, view: Rect, columns: Positive, rows: Positive) -> Raster
+    fails BadRaster {
+  raster.draw(@root, view, columns, rows)
 }

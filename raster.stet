@@ -1,0 +1,99 @@
+// Estimates the count in each pixel of an even grid.
+
+import ./geometry { Rect, area, overlaps }
+import ./quadtree { Node }
+
+// `counts` has one row after another, starting from the view's lowest x and y.
+pub data Raster { columns: Size, rows: Size, counts: List<F64> } where counts.size == columns * rows
+
+pub fn Raster.at(self, column: Int, row: Int) -> F64 {
+  require 0 <= column < @columns, 0 <= row < @rows
+
+  @counts[row * @columns + column]
+}
+
+pub type BadRaster = empty_view | too_many_pixels
+
+pub BadRaster is Shown {
+  fn text(self) -> Text {
+    match self {
+      :empty_view => "the raster's view is empty: it needs x0 < x1 and y0 < y1"
+      :too_many_pixels => "the raster has more pixels than a list can hold"
+    }
+  }
+}
+
+const max_list_size = 1 << 48
+
+// One direction of a view, which is cut into equal pixels.
+type Axis { start: Int, end: Int, pixels: Size } where start < end and pixels >= 1
+
+// The part of a cell's width or height that's in one column or row.
+type Share { pixel: Size, fraction: F64 }
+
+fn Axis.shares(self, from: Int, to: Int) -> List<Share> {
+  claim every share in result { share.pixel < @pixels }
+
+  // Distances are multiplied by the number of pixels, so that every edge is a whole number. Floats
+  // couldn't tell the edges of a small cell apart if it were far from zero.
+  pixel_size = i128(@end) - @start
+  low = (i128(from) - @start) * @pixels
+  high = (i128(to) - @start) * @pixels
+
+  var shares = List<Share>()
+  if from >= @end { return shares }
+  for pixel in Int(max(low, 0) / pixel_size)..@pixels {
+    overlap = min(high, pixel_size * (pixel + 1)) - max(low, pixel_size * pixel)
+    if overlap <= 0 { break }
+    shares.push(Share { pixel, fraction: F64(overlap) / F64(high - low) })
+  }
+
+  shares
+}
+
+pub fn draw(root: Node, view: Rect, columns: Int, rows: Int) -> Raster fails BadRaster {
+  proved require columns >= 1, rows >= 1
+
+  if view.is_empty() { fail :empty_view }
+  if i128(columns) * rows > max_list_size { fail :too_many_pixels }
+
+  across = Axis { start: view.x0, end: view.x1, pixels: columns }
+  down = Axis { start: view.y0, end: view.y1, pixels: rows }
+  var counts = List.filled(columns * rows, 0.0)
+  paint(root, 0.0, across, down, edit counts)
+  Raster { columns, rows, counts }
+}
+
+// Spreads a family's points, along with its share of those that stayed with its ancestors.
+fn paint(node: Node, inherited: F64, across: Axis, down: Axis, edit counts: [F64]) {
+  proved require counts.size == across.pixels * down.pixels
+
+  tile = node.tile
+  if not overlaps(tile, Rect(across.start, down.start, across.end, down.end)) { return }
+
+  unplaced = inherited + F64(node.count)
+  if node.children.is_empty() {
+    columns = across.shares(tile.x0, tile.x1)
+    for row in down.shares(tile.y0, tile.y1) {
+      for column in columns {
+        counts[row.pixel * across.pixels + column.pixel] += unplaced * row.fraction
+          * column.fraction
+      }
+    }
+  }
+
+  for child in node.children {
+    paint(child, unplaced * likely_share(child, node), across, down, edit counts)
+  }
+}
+
+// The points from before a split are taken to have fallen as the later ones did. This many evenly
+// spread points are imagined among the later ones, so that the first few don't decide it all.
+const imagined_points = 16.0
+
+// The shares of a parent's children add up to 1.
+fn likely_share(child: Node, parent: Node) -> F64 {
+  by_area = F64(area(child.tile)) / F64(area(parent.tile))
+  (F64(child.weight) + imagined_points * by_area)
+    / (F64(parent.weight - parent.count) + imagined_points)
+}

@@ -1,0 +1,54 @@
+import densitymap { DensityMap, Point, Rect }
+import ./streams { Coordinate, Side, Stream, seven_in_one_place }
+
+const rounding = 1e-9
+
+test "a cell's points are spread evenly over it, and none fall outside the region" {
+  var map = DensityMap(Rect(0, 0, 4, 2), node_budget: 1)
+  for _ in 0..8 { map.add(Point(0, 0)) }
+  expect map.raster(Rect(-3, 0, 5, 4), 4, 2).counts == [0.0, 2.0, 4.0, 2.0, 0.0, 0.0, 0.0, 0.0]
+}
+
+test "points that stayed with a parent lean toward where the later ones fell" {
+  var map = DensityMap(Rect(0, 0, 2, 2), node_budget: 5, split_at: 16)
+  for _ in 0..16 { map.add(Point(1, 0)) }
+  expect map.raster(map.region(), 2, 2).counts == [4.0, 4.0, 4.0, 4.0]
+  for _ in 0..48 { map.add(Point(1, 0)) }
+  raster = map.raster(map.region(), 2, 2)
+  expect raster.counts == [1.0, 61.0, 1.0, 1.0] and raster.at(1, 0) == 61.0
+}
+
+test "a raster of the region adds up to the total" (stream: Stream, columns: Side, rows: Side) {
+  map = stream.full_map()
+  var sum = 0.0
+  for count in map.raster(map.region(), columns, rows).counts { sum += count }
+  expect (sum - F64(map.total())).abs() <= rounding
+}
+
+test "each pixel's estimate is within its bounds" (stream: Stream, x: Coordinate, y: Coordinate) {
+  map = stream.full_map()
+  raster = map.raster(Rect(x, y, x + 10, y + 12), columns: 5, rows: 4)
+  for row in 0..4 {
+    for column in 0..5 {
+      bounds = map.bounds(Rect(x + 2 * column, y + 3 * row, x + 2 * column + 2, y + 3 * row + 3))
+      expect F64(bounds.lower) - rounding <= raster.at(column, row) <= F64(bounds.upper) + rounding
+    }
+  }
+}
+
+test "points that are known to be in one quarter aren't shared with the others" {
+  var map = DensityMap(Rect(-3, -2, 2, 2), node_budget: 5, split_at: 1)
+  for _ in 0..7 { map.add(Point(-3, -2)) }
+  expect map.raster(Rect(0, 0, 10, 12), 5, 4).at(0, 0) <= 1.0
+}
+
+test "a small region far from zero is drawn exactly, from near or far" {
+  most = Int.max_value()
+  var map = DensityMap(Rect(most - 2, 0, most, 1), node_budget: 1)
+  map.add(Point(most - 1, 0))
+  expect map.raster(map.region(), 4, 1).counts == [0.25, 0.25, 0.25, 0.25]
+  expect map.raster(Rect(Int.min_value(), 0, most, 1), 2, 1).counts == [0.0, 1.0]
+}
+
+expect seven_in_one_place().raster(Rect(1, 1, 1, 3), 2, 2) fails :empty_view
+expect seven_in_one_place().raster(Rect(0, 0, 4, 4), 1 << 40, 1 << 40) fails :too_many_pixels
