@@ -5,6 +5,8 @@
 
 pub module
 
+must only panic explicitly
+
 import ./geometry { is_measurable }
 import ./hot_spots { meets }
 import ./quadtree { Node, count_enclosed, count_overlapped, family_size }
@@ -105,7 +107,8 @@ pub fn DensityMap.add(edit self, point: Point) fails OutsideRegion {
 // the threshold rises by an eighth each time, so it's done only about six times as the total
 // doubles.
 fn DensityMap.coarsen(edit self) {
-  @split_threshold += @split_threshold.ceil_div(8)
+  @split_threshold = @split_threshold.checked_add(@split_threshold.ceil_div(8))
+    else panic("no stream has the 8 * 10^18 points that it takes to get here")
   @node_count -= @root.fold(@split_threshold)
 }
 

@@ -50,8 +50,14 @@ pub fn find(root: Node, density: Density) -> List<Cell> {
   var spots = List<Cell>()
   collect(root, density, edit spots)
   proof all_are_certain(root, density)
-  spots.sort_by(spot => -F64(spot.guaranteed) / F64(area(spot.rect)))
+  spots.sort_by(spot => -rough_density(spot))
   spots
+}
+
+// This rounds, so it only decides the order of the hot spots, and never which cells they are.
+fn rough_density(spot: Cell) -> F64 {
+  Rect { x0, y0, x1, y1 } = spot.rect
+  F64(spot.guaranteed) / (F64(i128(x1) - x0) * F64(i128(y1) - y0))
 }
 
 // Whether a spot meets the density with points that the family has wholly inside it.

@@ -63,6 +63,7 @@ fn empty_quarters(tile: Tile) -> List<Node> {
 // Folds each family that weighs less than the threshold into one leaf, and returns how many nodes
 // that freed.
 pub fn Node.fold(edit self, threshold: Int) -> Int {
+  proved require family_size(self) <= Int.max_value()
   claim @tile == old @tile and @weight == old @weight
   claim result >= 0 and family_size(self) == family_size(old self) - result
   claim if @weight < threshold { @children.is_empty() }
@@ -71,8 +72,14 @@ pub fn Node.fold(edit self, threshold: Int) -> Int {
 
   var freed = 0
 
-  // allow(deep-input): each level halves the sides of a tile, so there are at most 64.
-  for edit child in @children { freed += child.fold(threshold) }
+  for edit child in @children {
+    invariant freed >= 0
+    invariant freed + @children.sum(each => family_size(each)) == family_size(old self) - 1
+
+    // allow(deep-input): each level halves the sides of a tile, so there are at most 64.
+    freed += child.fold(threshold)
+  }
+
   if @weight < threshold {
     // The children are lighter still, so they're all leaves by now.
     freed += @children.size
@@ -138,13 +145,16 @@ spec fn is_no_tighter(after: Node, before: Node, rect: Rect) -> Bool {
 pub fn Node.bounds(self, rect: Rect) -> Bounds {
   claim result.lower == count_enclosed(self, rect)
   claim result.upper == count_overlapped(self, rect)
+  claim 0 <= result.lower <= result.upper <= @weight
 
   proof whole_families(self, rect)
   if encloses(rect, @tile) { return Bounds { lower: @weight, upper: @weight } }
   if not overlaps(rect, @tile) { return Bounds { lower: 0, upper: 0 } }
 
   var lower = 0, upper = @count
-  for child in @children {
+  for at, child in @children {
+    invariant 0 <= lower <= upper <= @count + @children[..at].sum(done => done.weight)
+
     part = child.bounds(rect)
     lower += part.lower
     upper += part.upper
