@@ -1,0 +1,71 @@
+// Runs long streams of several shapes, and compares the map with an exact count of each pixel.
+
+import densitymap { Density, DensityMap, Point, Rect }
+import random
+
+const points = 5_000_000
+const budget = 20_000
+const side = 1 << 20
+const pixels = 32
+const pixel_side = side / pixels
+
+type Shape = even | cluster | diagonal | one_place | moving
+
+data Mismatch { what: Text }
+
+fn point_of(shape: Shape, index: Int, edit rng: random.Rng) -> Point {
+  x = rng.below(side)
+  y = rng.below(side)
+  match shape {
+    :even => Point(x, y)
+    :cluster => Point(x * x / side, y * y / side)
+    :diagonal => Point(x, x)
+    :one_place => Point(123_456, 654_321)
+    :moving => Point(index * (side / 2) / points + x / 16, y / 16)
+  }
+}
+
+// Returns the share of the points that the raster puts in a wrong pixel.
+fn compare(map: DensityMap, exact: [Int]) -> F64 {
+  raster = map.raster(map.region(), pixels, pixels)
+  var misplaced = 0.0
+  for at, count in exact {
+    (x, y) = (at % pixels * pixel_side, at / pixels * pixel_side)
+    bounds = map.bounds(Rect(x, y, x + pixel_side, y + pixel_side))
+    if count < bounds.lower or count > bounds.upper {
+      fail Mismatch { what: "bounds of pixel {at}" }
+    }
+
+    misplaced += max(raster.counts[at] - F64(count), 0.0)
+  }
+
+  misplaced / F64(points)
+}
+
+fn run(shape: Shape) {
+  var map = DensityMap(Rect(0, 0, side, side), budget)
+  var rng = random.new(7), exact = List.filled(pixels * pixels, 0)
+  start = Clock.monotonic()
+  for index in 0..points {
+    point = point_of(shape, index, edit rng)
+    map.add(point)
+    exact[point.y / pixel_side * pixels + point.x / pixel_side] += 1
+  }
+
+  elapsed = Clock.monotonic() - start
+  misplaced = compare(map, exact)
+  Console.print(
+    "{shape.name}: {elapsed.ms()} ms, {map.node_count} nodes, threshold {map.split_threshold}, {(misplaced * 100.0).to_fixed(2)}% misplaced"
+  )
+
+  if map.cells().sum(cell => cell.count) != points { fail Mismatch { what: "the total" } }
+  if map.hot_spots(Density { points, per_area: side * side }).is_empty() {
+    fail Mismatch { what: "no cell has the mean density" }
+  }
+
+  if misplaced > 0.001 { fail Mismatch { what: "the raster" } }
+}
+
+fn main() {
+  for shape in Shape.all { run(shape) }
+}
