@@ -9,7 +9,7 @@ must only panic explicitly
 
 import ./geometry { is_measurable }
 import ./hot_spots { meets }
-import ./quadtree { Node, count_enclosed, count_overlapped, family_size }
+import ./quadtree { Node, count_enclosed, count_overlapped, family_size, is_folded, is_refined }
 import ./raster
 
 pub type Point = geometry.Point
@@ -36,6 +36,7 @@ pub type DensityMap {
 }
   claim @node_count == family_size(@root)
   claim @node_count <= @node_budget
+  claim is_refined(@root, @split_threshold) and is_folded(@root, @split_threshold)
   claim @root.weight == @accepted.size
   claim every rect: Rect {
     count_enclosed(@root, rect) <= true_count(@accepted, rect) <= count_overlapped(@root, rect)
@@ -100,16 +101,19 @@ pub fn DensityMap.add(edit self, point: Point) fails OutsideRegion {
 
   // The threshold keeps up with a node's fair share of the total, even while there's room.
   is_outgrown = i128(@split_threshold) * @node_budget < @root.weight
-  if outcome is :needs_room or is_outgrown { @coarsen() }
+  if outcome is :needs_room or is_outgrown {
+    higher = raised(@split_threshold)
+    proof quadtree.stays_refined(@root, @split_threshold + Int(outcome is :needs_room), higher)
+    @split_threshold = higher
+    @node_count -= @root.fold(higher)
+  }
 }
 
-// Raises the threshold, and folds the families that it leaves behind. That visits every node, but
-// the threshold rises by an eighth each time, so it's done only about six times as the total
-// doubles.
-fn DensityMap.coarsen(edit self) {
-  @split_threshold = @split_threshold.checked_add(@split_threshold.ceil_div(8))
+// Folding visits every node, so the threshold rises by an eighth at a time. That's about six folds
+// each time that the total doubles.
+fn raised(threshold: Positive) -> Positive {
+  threshold.checked_add(threshold.ceil_div(8))
     else panic("no stream has the 8 * 10^18 points that it takes to get here")
-  @node_count -= @root.fold(@split_threshold)
 }
 
 // Lists every cell, each before its quarters. A cell that's one unit wide or high splits into two

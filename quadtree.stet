@@ -28,14 +28,37 @@ pub spec fn family_size(node: Node) -> Int {
   1 + node.children.sum(child => family_size(child))
 }
 
+// Whether every node that can split has stopped counting by the threshold, and split if it got
+// there.
+pub spec fn is_refined(node: Node, threshold: Int) -> Bool {
+  most = if node.children.is_empty() { threshold - 1 } else { threshold }
+  (node.count <= most or not is_divisible(node.tile))
+    and every child in node.children { is_refined(child, threshold) }
+}
+
+// Whether every family that weighs less than the threshold is a single leaf.
+pub spec fn is_folded(node: Node, threshold: Int) -> Bool {
+  (node.weight >= threshold or node.children.is_empty())
+    and every child in node.children { is_folded(child, threshold) }
+}
+
+pub proof fn stays_refined(node: Node, threshold: Int, higher: Int) {
+  claim if is_refined(node, threshold) and threshold <= higher { is_refined(node, higher) }
+}
+
 pub fn Node.new(tile: Tile) -> Node { Node { tile } }
 
 // Counts a point in the leaf that has it, which splits if its count has reached the threshold.
 pub fn Node.add(edit self, point: Point, threshold: Int, has_room: Bool) -> Outcome {
-  proved require @tile.has(point)
+  proved require @tile.has(point), threshold >= 1
   claim @tile == old @tile and @weight == old @weight + 1
   claim family_size(self) == family_size(old self) + if result is :split { 4 } else { 0 }
   claim if result is :split { has_room }
+  claim if is_folded(old self, threshold) { is_folded(self, threshold) }
+  claim if is_refined(old self, threshold) {
+    is_refined(self, threshold + Int(result is :needs_room))
+  }
+
   claim every rect: Rect {
     count_enclosed(self, rect) <= count_enclosed(old self, rect) + Int(rect.has(point))
   }
@@ -44,6 +67,7 @@ pub fn Node.add(edit self, point: Point, threshold: Int, has_room: Bool) -> Outc
     count_overlapped(self, rect) >= count_overlapped(old self, rect) + Int(rect.has(point))
   }
 
+  proof stays_refined(self, threshold, threshold + 1)
   @weight += 1
   if not @children.is_empty() {
     return @children[quadrant_of(@tile, point)].add(point, threshold, has_room)
@@ -66,7 +90,8 @@ pub fn Node.fold(edit self, threshold: Int) -> Int {
   proved require family_size(self) <= Int.max_value()
   claim @tile == old @tile and @weight == old @weight
   claim result >= 0 and family_size(self) == family_size(old self) - result
-  claim if @weight < threshold { @children.is_empty() }
+  claim is_folded(self, threshold)
+  claim if is_refined(old self, threshold) { is_refined(self, threshold) }
   claim terminates
   claim every rect: Rect { is_no_tighter(self, old self, rect) }
 
@@ -82,6 +107,7 @@ pub fn Node.fold(edit self, threshold: Int) -> Int {
 
   if @weight < threshold {
     // The children are lighter still, so they're all leaves by now.
+    prove every child in @children { child.weight < threshold and child.children.is_empty() }
     freed += @children.size
     @children = []
     @count = @weight
