@@ -12,5 +12,13 @@
 3. The true count of any rectangle lies within the bounds that I'm given for it.
 4. A cell is called a hot spot only when its guaranteed count meets the density threshold.
 5. Every point in the region is accepted, however full the map is. One outside it is refused, and changes nothing.
-6. Detail follows the crowd: a full budget never stops a newly crowded place from being refined.
+6. Detail follows the crowd: however full the budget, no family stays split while a cell with more points waits to split.
 7. A raster of the whole region adds up to the points accepted, apart from rounding.
+
+## Other rules
+- A side of odd length gives its extra unit to the quarters with the larger coordinate.
+- A cell that's one unit wide or high still splits into four. Two of those are empty: they count against the budget and are listed, but are never hot spots.
+- A split takes four nodes, so a budget under 5 leaves the region as one cell.
+- The threshold's rise is rounded up, and the threshold never falls.
+- Hot spots are ordered by a rounded density, so two that agree to about 15 digits may come in either order.
+- A raster's first row and column are at the view's lowest y and x. Pixels outside the region are 0.

@@ -1,2 +1,65 @@
 # densitymap
-A Stet package that counts streaming points in a grid that refines where they crowd and coarsens where they're rare.
+A Stet package that counts streaming points in a grid that refines where they crowd and coarsens where they're rare. It keeps no points, and no more cells than you allow. It returns hot spots, an estimated raster, and lower and upper counts for any rectangle.
+
+Add it to your project with `stet add DIR local/densitymap`, where DIR is this folder.
+
+```stet
+import local/densitymap { Density, DensityMap, Point, Rect }
+
+fn main() {
+  var clicks = DensityMap(Rect(0, 0, 1024, 1024), node_budget: 1000)
+  for i in 0..10_000 { clicks.add(Point(300 + i % 20, 700 + i % 7)) }
+
+  button = clicks.bounds(Rect(290, 690, 330, 720))
+  Console.print("{button.lower} to {button.upper} clicks hit the button")
+
+  for spot in clicks.hot_spots(Density { points: 50, per_area: 1 }).first_items(3) {
+    Console.print("{spot.rect} had at least {spot.guaranteed}")
+  }
+
+  heat = clicks.raster(clicks.region(), columns: 8, rows: 8)
+  Console.print("about {heat.at(2, 5).round()} in column 2 of row 5")
+}
+```
+
+demo/main.stet draws a heat map of lightning strikes: `stet build demo/main.stet -o tmp/demo && tmp/demo`.
+
+## Calls
+Coordinates are Ints, in a unit that you choose. For degrees or meters, scale and round down, as in `(degrees * 1e6).floor().to_int()`. `Rect(x0, y0, x1, y1)` has the points with `x0 <= x < x1` and `y0 <= y < y1`, so it's empty if its corners are swapped.
+
+| Call | What it does |
+|-|-|
+| `DensityMap(region, node_budget, split_at: 16)` | Makes an empty map. It fails if the region is empty, or a side's length doesn't fit in an Int. |
+| `add(point)` | Counts a point. It fails if the point is outside the region. |
+| `bounds(rect)` | Returns the `lower` and `upper` count of any rectangle. |
+| `hot_spots(density)` | Lists the cells that certainly have `points` for each `per_area` square units, densest first. Of nested ones, it gives only the smallest. |
+| `raster(view, columns, rows)` | Estimates the count in each pixel of a view, which needn't be the region. It fails if the view is empty, or no list could hold the pixels. |
+| `cells()` | Lists every cell, with its `rect`, its own `count`, its `guaranteed` count and `is_split`. |
+| `total()`, `region()`, `node_count`, `node_budget`, `split_threshold` | Say how the map stands. |
+
+## How it works
+A point is counted in the smallest cell that has it. When a cell's count reaches the *split threshold*, it splits into four, unless it's a single unit. It keeps that count, since nobody knows which quarters those points were in. A cell's *guaranteed count* is its own plus those of all the cells inside it.
+
+The threshold starts at `split_at`. It rises by an eighth whenever a cell needs to split and the budget has no room, or the total passes the threshold times the budget. Each family of cells that has fewer points than the new threshold then folds back into one cell.
+
+A rectangle's lower count comes from the cells wholly inside it, and its upper count adds the cells that its edge cuts. Each of those holds at most the threshold, so raise the budget for tighter bounds. A raster shares a parent's points among its quarters as the later points fell, and spreads them evenly over a cell that isn't split. The map never forgets, so make a new one for each period that you want to see alone.
+
+A node takes about 70 bytes. Adding a point took 50 to 110 ns with a budget of 20,000 nodes, and 550 ns with a million.
+
+## What's proved
+For every region, budget and stream of points:
+- The counts in all cells add up exactly to the points accepted.
+- The node budget is never exceeded.
+- Every point in the region is accepted. One outside it is refused, and changes nothing.
+- A rectangle's true count lies within its bounds, and those are exactly the counts of the cells inside it and of the cells that overlap it.
+- A hot spot's guaranteed count meets the density, and at least that many points really landed in it. Every cell whose guaranteed count meets the density is listed, unless a cell inside it is.
+- No cell larger than one unit holds more than the split threshold itself, or reaches it without being split. No family with fewer points than the threshold stays split.
+- No coordinate, however large, causes an overflow or an index out of range.
+
+## What's checked at run time
+A call panics if you give it a budget, `split_at`, density or raster size below 1, or ask a raster for a pixel that it doesn't have. The counts and the threshold are checked for overflow, which would take 8 × 10^18 points.
+
+## What's only tested
+- When the threshold rises and by how much, and so how tight the bounds are. The map is compared with a slow, plain version.
+- A raster of the region adds up to the total, and each pixel is within its bounds, apart from rounding. On five streams of 5 million points, with 20,000 nodes, a 32 × 32 raster put under 0.1% of them in a wrong pixel.
+- Hot spots come densest first, and don't overlap.
