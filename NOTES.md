@@ -5,6 +5,7 @@
 - **Must the region be a square?** Screens and maps seldom are, so any rectangle is accepted. Cells have the region's shape, to within one unit.
 - **What is the density threshold?** It's taken to be points per area, given with each query, and not a share of the total.
 - **Which of several nested dense cells is the hot spot?** The smallest, since one busy point can make a huge cell dense on average.
+- **How large may a raster be?** The spec gives no limit, but one that doesn't fit in memory would stop the caller's program. So more than 2^28 pixels (2 GiB) are refused, unless the caller passes another `max_pixels`.
 
 ## Rules that must always hold
 1. No point is lost or counted twice: the counts in all cells add up exactly to the points accepted.

@@ -33,7 +33,7 @@ Coordinates are Ints, in a unit that you choose. For degrees or meters, scale an
 | `add(point)` | Counts a point. It fails if the point is outside the region. |
 | `bounds(rect)` | Returns the `lower` and `upper` count of any rectangle. |
 | `hot_spots(density)` | Lists the cells that certainly have `points` for each `per_area` square units, densest first. Of nested ones, it gives only the smallest. |
-| `raster(view, columns, rows)` | Estimates the count in each pixel of a view, which needn't be the region. It fails if the view is empty, or no list could hold the pixels. |
+| `raster(view, columns, rows, max_pixels: 1 << 28)` | Estimates the count in each pixel of a view, which needn't be the region. It fails if the view is empty, or there are more pixels than `max_pixels` or 2^48, which is all that a list can hold. |
 | `cells()` | Lists every cell, with its `rect`, its own `count`, its `guaranteed` count and `is_split`. |
 | `total()`, `region()`, `node_count`, `node_budget`, `split_threshold` | Say how the map stands. |
 
@@ -45,6 +45,8 @@ The threshold starts at `split_at`. It rises by an eighth whenever a cell needs 
 A rectangle's lower count comes from the cells wholly inside it, and its upper count adds the cells that its edge cuts. Each of those holds at most the threshold, so raise the budget for tighter bounds. A raster shares a parent's points among its quarters as the later points fell, and spreads them evenly over a cell that isn't split. The map never forgets, so make a new one for each period that you want to see alone.
 
 A node takes about 70 bytes. Adding a point took 50 to 110 ns with a budget of 20,000 nodes, and 550 ns with a million.
+
+A raster takes 8 bytes for each pixel, and while it's drawn, 16 for each column and row. The default `max_pixels` allows 16,384 × 16,384, which is 2 GiB. A raster that's within `max_pixels` but doesn't fit in memory stops your program, so lower it on a small machine, or if the size comes from outside.
 
 ## What's proved
 For every region, budget and stream of points:

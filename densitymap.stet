@@ -149,9 +149,30 @@ pub fn DensityMap.hot_spots(self, density: Density) -> List<Cell> {
   hot_spots.find(@root, density)
 }
 
+// That's 16,384 by 16,384, or 2 GiB.
+pub const default_max_pixels = 1 << 28
+
 // Cuts a view into equal pixels, and estimates how many points are in each. The view may be the
-// region, a part of it or something larger. Each pixel takes eight bytes.
-pub fn DensityMap.raster(self, view: Rect, columns: Positive, rows: Positive) -> Raster
-    fails BadRaster {
-  raster.draw(@root, view, columns, rows)
+// region, a part of it or something larger. Each pixel takes eight bytes, and running out of memory
+// would stop the caller's program, so it refuses more than `max_pixels`.
+pub fn DensityMap.raster(
+  self,
+  view: Rect,
+  columns: Positive,
+  rows: Positive,
+  max_pixels: Positive = default_max_pixels,
+) -> Raster fails BadRaster {
+  claim if view.x1 <= view.x0 or view.y1 <= view.y0 {
+    fails :empty_view
+  } else if columns * rows > min(max_pixels, 1 << 48) {
+    fails :too_many_pixels
+  } else {
+    succeeds
+  }
+
+  claim if succeeds {
+    result.columns == columns and result.rows == rows and result.counts.size == columns * rows
+  }
+
+  raster.draw(@root, view, columns, rows, max_pixels)
 }

@@ -18,7 +18,8 @@ pub BadRaster is Shown {
   fn text(self) -> Text {
     match self {
       :empty_view => "the raster's view is empty: it needs x0 < x1 and y0 < y1"
-      :too_many_pixels => "the raster has more pixels than a list can hold"
+      :too_many_pixels =>
+        "the raster has more pixels than max_pixels allows, or than a list can hold"
     }
   }
 }
@@ -51,11 +52,12 @@ fn Axis.shares(self, from: Int, to: Int) -> List<Share> {
   shares
 }
 
-pub fn draw(root: Node, view: Rect, columns: Int, rows: Int) -> Raster fails BadRaster {
+pub fn draw(root: Node, view: Rect, columns: Int, rows: Int, max_pixels: Int) -> Raster
+    fails BadRaster {
   proved require columns >= 1, rows >= 1
 
   if view.is_empty() { fail :empty_view }
-  if i128(columns) * rows > max_list_size { fail :too_many_pixels }
+  if i128(columns) * rows > min(max_pixels, max_list_size) { fail :too_many_pixels }
 
   across = Axis { start: view.x0, end: view.x1, pixels: columns }
   down = Axis { start: view.y0, end: view.y1, pixels: rows }

@@ -1,4 +1,4 @@
-import densitymap { DensityMap, Point, Rect }
+import densitymap { BadRaster, DensityMap, Point, Rect }
 import ./streams { Coordinate, Side, Stream, seven_in_one_place }
 
 const rounding = 1e-9
@@ -52,3 +52,23 @@ test "a small region far from zero is drawn exactly, from near or far" {
 
 expect seven_in_one_place().raster(Rect(1, 1, 1, 3), 2, 2) fails :empty_view
 expect seven_in_one_place().raster(Rect(0, 0, 4, 4), 1 << 40, 1 << 40) fails :too_many_pixels
+
+test "a raster that could fill the memory is refused, and doesn't stop the program" {
+  (columns, rows) = each((1_000_000, 1_000_000), (16_384, 16_385), ((1 << 28) + 1, 1))
+  expect seven_in_one_place().raster(Rect(0, 0, 4, 4), columns, rows) fails :too_many_pixels
+}
+
+test "the caller can set the limit on pixels, up to what a list can hold" {
+  map = seven_in_one_place()
+  expect map.raster(map.region(), 3, 4, max_pixels: 12).counts.size == 12
+  expect map.raster(map.region(), 3, 4, max_pixels: 11) fails :too_many_pixels
+  expect map.raster(
+    map.region(),
+    1 << 24,
+    1 << 25,
+    max_pixels: Int.max_value(),
+  ) fails :too_many_pixels
+}
+
+expect densitymap.default_max_pixels == 16_384 * 16_384
+expect "{BadRaster.too_many_pixels}".contains("max_pixels")
