@@ -56,12 +56,13 @@ For every region, budget and stream of points:
 - A rectangle's true count lies within its bounds, and those are exactly the counts of the cells inside it and of the cells that overlap it.
 - A hot spot's guaranteed count meets the density, and at least that many points really landed in it. Every cell whose guaranteed count meets the density is listed, unless a cell inside it is.
 - No cell larger than one unit holds more than the split threshold itself, or reaches it without being split. No family with fewer points than the threshold stays split.
+- The threshold starts at `split_at` and never falls. It rises exactly when "How it works" says, and by an eighth, rounded up.
 - No coordinate, however large, causes an overflow or an index out of range.
 
 ## What's checked at run time
 A call panics if you give it a budget, `split_at`, density or raster size below 1, or ask a raster for a pixel that it doesn't have. The counts and the threshold are checked for overflow, which would take 8 × 10^18 points.
 
 ## What's only tested
-- When the threshold rises and by how much, and so how tight the bounds are. The map is compared with a slow, plain version.
+- How tight the bounds are. The map is compared with a slow, plain version.
 - A raster of the region adds up to the total, and each pixel is within its bounds, apart from rounding. On five streams of 5 million points, with 20,000 nodes, a 32 × 32 raster put under 0.1% of them in a wrong pixel.
 - Hot spots come densest first, and don't overlap.

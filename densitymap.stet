@@ -9,7 +9,9 @@ must only panic explicitly
 
 import ./geometry { is_measurable }
 import ./hot_spots { meets }
-import ./quadtree { Node, count_enclosed, count_overlapped, family_size, is_folded, is_refined }
+import ./quadtree {
+  Node, count_enclosed, count_overlapped, family_size, fills_leaf, is_folded, is_refined,
+}
 import ./raster
 
 pub type Point = geometry.Point
@@ -73,6 +75,10 @@ pub fn DensityMap.new(region: Rect, node_budget: Positive, split_at: Positive = 
     result.region() == region and result.node_budget == node_budget and result.total() == 0
   }
 
+  claim if succeeds {
+    result.split_threshold == split_at and result.node_count == 1
+  }
+
   if region.is_empty() { fail :empty }
   if not is_measurable(region) { fail :too_large }
   DensityMap { root: Node(region), node_budget, split_threshold: split_at }
@@ -92,6 +98,15 @@ pub fn DensityMap.add(edit self, point: Point) fails OutsideRegion {
   claim succeeds == @region().has(point)
   claim if succeeds { @accepted == old @accepted + [point] } else { identical(self, old self) }
   claim @region() == (old self).region() and @node_budget == old @node_budget
+
+  // The threshold never falls. It rises by an eighth, rounded up, and for just two reasons.
+  spec before = old @split_threshold
+  spec lacks_room = fills_leaf(old @root, point, before) and old @node_count + 4 > old @node_budget
+  claim if succeeds and (lacks_room or @total() > before * @node_budget) {
+    @split_threshold == before + (before + 7) / 8
+  } else {
+    @split_threshold == before
+  }
 
   if not @root.tile.has(point) { fail OutsideRegion { point } }
 

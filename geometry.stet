@@ -43,7 +43,11 @@ pub type Tile = Rect where is_measurable(it)
 pub fn area(tile: Tile) -> i128 { i128(tile.x1 - tile.x0) * (tile.y1 - tile.y0) }
 
 // Whether its quarters would be smaller than it is.
-pub fn is_divisible(tile: Tile) -> Bool { tile.x1 - tile.x0 > 1 or tile.y1 - tile.y0 > 1 }
+pub fn is_divisible(tile: Tile) -> Bool {
+  claim if not tile.is_empty() { result == (area(tile) > 1) }
+
+  tile.x1 - tile.x0 > 1 or tile.y1 - tile.y0 > 1
+}
 
 // Quadrants 1 and 3 have the larger x, and 2 and 3 the larger y.
 pub type Quadrant = Int where 0 <= it < 4

@@ -42,6 +42,16 @@ pub spec fn is_folded(node: Node, threshold: Int) -> Bool {
     and every child in node.children { is_folded(child, threshold) }
 }
 
+// Whether the point is in a leaf that can split, and would take its count to the threshold.
+pub spec fn fills_leaf(node: Node, point: Point, threshold: Int) -> Bool {
+  if not node.tile.has(point) { return false }
+  if node.children.is_empty() {
+    return node.count + 1 >= threshold and is_divisible(node.tile)
+  }
+
+  any child in node.children { fills_leaf(child, point, threshold) }
+}
+
 pub proof fn stays_refined(node: Node, threshold: Int, higher: Int) {
   claim if is_refined(node, threshold) and threshold <= higher { is_refined(node, higher) }
 }
@@ -53,7 +63,8 @@ pub fn Node.add(edit self, point: Point, threshold: Int, has_room: Bool) -> Outc
   proved require @tile.has(point), threshold >= 1
   claim @tile == old @tile and @weight == old @weight + 1
   claim family_size(self) == family_size(old self) + if result is :split { 4 } else { 0 }
-  claim if result is :split { has_room }
+  claim (result is not :counted) == fills_leaf(old self, point, threshold)
+  claim if result is not :counted { (result is :split) == has_room }
   claim if is_folded(old self, threshold) { is_folded(self, threshold) }
   claim if is_refined(old self, threshold) {
     is_refined(self, threshold + Int(result is :needs_room))
