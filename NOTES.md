@@ -15,6 +15,7 @@
 5. Every point in the region is accepted, however full the map is. One outside it is refused, and changes nothing.
 6. Detail follows the crowd: however full the budget, no family stays split while a cell with more points waits to split.
 7. A raster of the whole region adds up to the points accepted, apart from rounding.
+8. Detail isn't given up without need: the split threshold rises only when a split has no room, or the total passes the threshold times the budget.
 
 ## Other rules
 - A side of odd length gives its extra unit to the quarters with the larger coordinate.

@@ -7,7 +7,7 @@ pub module
 
 must only panic explicitly
 
-import ./geometry { is_measurable }
+import ./geometry { is_measurable, levels, longer_side }
 import ./hot_spots { meets }
 import ./quadtree {
   Node, count_enclosed, count_overlapped, family_size, fills_leaf, is_folded, is_refined,
@@ -33,6 +33,8 @@ pub type DensityMap {
   pub readonly node_count: Int = 1,
   // A cell splits when its count reaches this, and a family with less is folded. It only rises.
   pub readonly split_threshold: Positive,
+  // Where the threshold started. Only claims can read this.
+  pub readonly split_at: ProofOnly<Int>,
   // Every point that was accepted. Only claims can read this, and it's never stored.
   pub readonly accepted: ProofOnly<List<Point>> = proof_only([]),
 }
@@ -40,12 +42,22 @@ pub type DensityMap {
   claim @node_count <= @node_budget
   claim is_refined(@root, @split_threshold) and is_folded(@root, @split_threshold)
   claim @root.weight == @accepted.size
+  claim @split_threshold >= @split_at
+  // Detail is only given up when there are enough points to call for it.
+  claim @split_threshold == @split_at
+    or is_within_ceiling(@split_threshold, @root.tile, @accepted.size, @node_budget)
   claim every rect: Rect {
     count_enclosed(@root, rect) <= true_count(@accepted, rect) <= count_overlapped(@root, rect)
   }
 
 pub spec fn true_count(points: [Point], rect: Rect) -> Int {
   points.count(point => rect.x0 <= point.x < rect.x1 and rect.y0 <= point.y < rect.y1)
+}
+
+// Whether a threshold is at most 1 + 4.5 * levels * total / budget. That's the four nodes that a
+// split takes, and an eighth more for the last rise.
+pub spec fn is_within_ceiling(threshold: Int, region: Rect, total: Int, budget: Int) -> Bool {
+  2 * (threshold - 1) * budget <= 9 * levels(longer_side(region)) * total
 }
 
 pub type BadRegion = empty | too_large
@@ -76,12 +88,17 @@ pub fn DensityMap.new(region: Rect, node_budget: Positive, split_at: Positive = 
   }
 
   claim if succeeds {
-    result.split_threshold == split_at and result.node_count == 1
+    result.split_threshold == split_at and result.split_at == split_at and result.node_count == 1
   }
 
   if region.is_empty() { fail :empty }
   if not is_measurable(region) { fail :too_large }
-  DensityMap { root: Node(region), node_budget, split_threshold: split_at }
+  DensityMap {
+    root: Node(region),
+    node_budget,
+    split_threshold: split_at,
+    split_at: proof_only(split_at),
+  }
 }
 
 pub fn DensityMap.region(self) -> Rect { @root.tile }
@@ -98,6 +115,7 @@ pub fn DensityMap.add(edit self, point: Point) fails OutsideRegion {
   claim succeeds == @region().has(point)
   claim if succeeds { @accepted == old @accepted + [point] } else { identical(self, old self) }
   claim @region() == (old self).region() and @node_budget == old @node_budget
+  claim @split_at == old @split_at
 
   // The threshold never falls. It rises by an eighth, rounded up, and for just two reasons.
   spec before = old @split_threshold
@@ -118,6 +136,7 @@ pub fn DensityMap.add(edit self, point: Point) fails OutsideRegion {
   is_outgrown = i128(@split_threshold) * @node_budget < @root.weight
   if outcome is :needs_room or is_outgrown {
     higher = raised(@split_threshold)
+    proof quadtree.nodes_need_points(@root, @split_threshold, longer_side(@root.tile))
     proof quadtree.stays_refined(@root, @split_threshold + Int(outcome is :needs_room), higher)
     @split_threshold = higher
     @node_count -= @root.fold(higher)

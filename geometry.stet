@@ -49,6 +49,16 @@ pub fn is_divisible(tile: Tile) -> Bool {
   tile.x1 - tile.x0 > 1 or tile.y1 - tile.y0 > 1
 }
 
+// How many sizes a side has as it's halved down to one unit. A side of 1024 has 11.
+pub spec fn levels(side: Int) -> Int {
+  claim result >= 1
+  decreases max(side, 0)
+
+  if side <= 1 { 1 } else { 1 + levels((side + 1) / 2) }
+}
+
+pub spec fn longer_side(rect: Rect) -> Int { max(rect.x1 - rect.x0, rect.y1 - rect.y0) }
+
 // Quadrants 1 and 3 have the larger x, and 2 and 3 the larger y.
 pub type Quadrant = Int where 0 <= it < 4
 

@@ -1,7 +1,8 @@
 // A quadtree of counts. Its caller decides when a cell is full, and when a family is light.
 
 import ./geometry {
-  Point, Quadrant, Rect, Tile, encloses, is_divisible, overlaps, quadrant_of, quarter,
+  Point, Quadrant, Rect, Tile, encloses, is_divisible, levels, longer_side, overlaps, quadrant_of,
+  quarter,
 }
 
 // A node and all the nodes below it are a family.
@@ -15,7 +16,7 @@ pub type Node {
 }
   claim 0 <= @count <= @weight
   claim @weight == @count + @children.sum(child => child.weight)
-  claim @children.size == 0 or @children.size == 4
+  claim @children.size == 0 or (@children.size == 4 and is_divisible(@tile))
   claim every quadrant, child in @children { child.tile == quarter(@tile, quadrant) }
   claim if @tile.is_empty() { @weight == 0 }
 
@@ -56,6 +57,36 @@ pub proof fn stays_refined(node: Node, threshold: Int, higher: Int) {
   claim if is_refined(node, threshold) and threshold <= higher { is_refined(node, higher) }
 }
 
+// It takes many points to keep many nodes. Each split node has at least the threshold in its
+// family, and a point is in only one family on each level.
+pub proof fn nodes_need_points(node: Node, threshold: Int, side: Int) {
+  require is_folded(node, threshold), threshold >= 1, longer_side(node.tile) <= side
+  claim (family_size(node) - 1) * threshold <= 4 * (levels(side) - 1) * node.weight
+
+  if not node.children.is_empty() {
+    half = (side + 1) / 2
+    (a, b, c, d) = (node.children[0], node.children[1], node.children[2], node.children[3])
+    nodes_need_points(a, threshold, half)
+    nodes_need_points(b, threshold, half)
+    nodes_need_points(c, threshold, half)
+    nodes_need_points(d, threshold, half)
+    sum_of_four(node.children, child => family_size(child))
+    sum_of_four(node.children, child => child.weight)
+    prove levels(side) == levels(half) + 1
+    prove family_size(node) == 1 + family_size(a) + family_size(b) + family_size(c) + family_size(d)
+    prove node.weight == node.count + a.weight + b.weight + c.weight + d.weight
+    prove node.weight >= threshold
+    prove (family_size(node) - 5) * threshold <= 4 * (levels(half) - 1) * (node.weight - node.count)
+    prove (levels(half) - 1) * node.count >= 0
+  }
+}
+
+proof fn sum_of_four(nodes: [Node], amount: fn(Node) -> Int) {
+  require nodes.size == 4
+  claim nodes.sum(amount)
+    == amount(nodes[0]) + amount(nodes[1]) + amount(nodes[2]) + amount(nodes[3])
+}
+
 pub fn Node.new(tile: Tile) -> Node { Node { tile } }
 
 // Counts a point in the leaf that has it, which splits if its count has reached the threshold.
@@ -64,7 +95,7 @@ pub fn Node.add(edit self, point: Point, threshold: Int, has_room: Bool) -> Outc
   claim @tile == old @tile and @weight == old @weight + 1
   claim family_size(self) == family_size(old self) + if result is :split { 4 } else { 0 }
   claim (result is not :counted) == fills_leaf(old self, point, threshold)
-  claim if result is not :counted { (result is :split) == has_room }
+  claim if result is not :counted { (result is :split) == has_room and @weight >= threshold }
   claim if is_folded(old self, threshold) { is_folded(self, threshold) }
   claim if is_refined(old self, threshold) {
     is_refined(self, threshold + Int(result is :needs_room))
