@@ -7,10 +7,12 @@ pub module
 
 must only panic explicitly
 
-import ./geometry { is_measurable, levels, longer_side }
+import ./cell_proofs
+import ./geometry { encloses, is_measurable, levels, longer_side }
 import ./hot_spots { meets }
 import ./quadtree {
-  Node, count_enclosed, count_overlapped, family_size, fills_leaf, is_folded, is_refined,
+  Node, all_cells, count_enclosed, count_listed, count_overlapped, family_size, fills_leaf,
+  follows_threshold, is_folded, is_refined,
 }
 import ./raster
 
@@ -155,6 +157,26 @@ fn raised(threshold: Positive) -> Positive {
 pub fn DensityMap.cells(self) -> List<Cell> {
   claim result.sum(cell => cell.count) == @total()
   claim result.size == @node_count <= @node_budget
+
+  // A cell's guaranteed points really did land in it.
+  claim every cell in result {
+    0 <= cell.count <= cell.guaranteed <= true_count(@accepted, cell.rect)
+  }
+
+  claim every cell in result {
+    encloses(@region(), cell.rect) and cell.guaranteed == count_listed(result, cell.rect)
+  }
+
+  claim every cell in result { follows_threshold(cell, @split_threshold) }
+  claim result == all_cells(@root)
+
+  proof cell_proofs.guarantees_are_exact(@root)
+  proof cell_proofs.splits_follow_threshold(@root, @split_threshold)
+  prove every rect: Rect {
+    count_listed(all_cells(@root), rect) == count_enclosed(@root, rect)
+  } by {
+    cell_proofs.listed_counts_add_up(@root, rect)
+  }
 
   var cells = List<Cell>()
   @root.list_cells(edit cells)

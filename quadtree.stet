@@ -81,7 +81,7 @@ pub proof fn nodes_need_points(node: Node, threshold: Int, side: Int) {
   }
 }
 
-proof fn sum_of_four(nodes: [Node], amount: fn(Node) -> Int) {
+pub proof fn sum_of_four(nodes: [Node], amount: fn(Node) -> Int) {
   require nodes.size == 4
   claim nodes.sum(amount)
     == amount(nodes[0]) + amount(nodes[1]) + amount(nodes[2]) + amount(nodes[3])
@@ -175,12 +175,31 @@ pub fn Node.cell(self) -> Cell {
   Cell { rect: @tile, count: @count, guaranteed: @weight, is_split: not @children.is_empty() }
 }
 
+// A family's cells, each before its quarters.
+pub spec fn all_cells(node: Node) -> [Cell] {
+  [node.cell()] + node.children.flat_map(child => all_cells(child))
+}
+
+// The counts of the listed cells that lie wholly inside the rectangle.
+pub spec fn count_listed(cells: [Cell], rect: Rect) -> Int {
+  cells.sum(cell => if encloses(rect, cell.rect) { cell.count } else { 0 })
+}
+
+// A cell of one unit is never split. Any other is split just when its guaranteed count has reached
+// the threshold, and holds no more than that itself.
+pub spec fn follows_threshold(cell: Cell, threshold: Int) -> Bool {
+  if longer_side(cell.rect) <= 1 { return not cell.is_split }
+  cell.is_split == (cell.guaranteed >= threshold) and cell.count <= threshold
+}
+
 pub fn Node.list_cells(self, edit cells: List<Cell>) {
+  claim cells == old cells + all_cells(self)
   claim cells.size == old cells.size + family_size(self)
   claim cells.sum(cell => cell.count) == (old cells).sum(cell => cell.count) + @weight
 
   cells.push(@cell())
   for at, child in @children {
+    invariant cells == old cells + [@cell()] + @children[..at].flat_map(done => all_cells(done))
     invariant cells.sum(cell => cell.count)
       == (old cells).sum(cell => cell.count) + @count + @children[..at].sum(done => done.weight)
 
