@@ -11,7 +11,7 @@
 1. No point is lost or counted twice: the counts in all cells add up exactly to the points accepted.
 2. The map never has more nodes than its budget.
 3. The true count of any rectangle lies within the bounds that I'm given for it.
-4. A cell is called a hot spot only when its guaranteed count meets the density threshold.
+4. A cell is called a hot spot only when its guaranteed count meets the density threshold, and no two hot spots overlap.
 5. Every point in the region is accepted, however full the map is. One outside it is refused, and changes nothing.
 6. Detail follows the crowd: however full the budget, no family stays split while a cell with more points waits to split.
 7. A raster of the whole region adds up to the points accepted, apart from rounding.

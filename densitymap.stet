@@ -202,6 +202,15 @@ pub fn DensityMap.hot_spots(self, density: Density) -> List<Cell> {
   // There are no false alarms: that many points really did land there.
   claim every spot in result { spot.guaranteed <= true_count(@accepted, spot.rect) }
 
+  // No point is in two of them.
+  claim every i in 0..result.size {
+    every j in 0..i {
+      every point: Point {
+        not (result[i].rect.has(point) and result[j].rect.has(point))
+      }
+    }
+  }
+
   hot_spots.find(@root, density)
 }
 

@@ -1,6 +1,6 @@
 // Finds the smallest cells that are certainly dense.
 
-import ./geometry { Rect, Tile, area }
+import ./geometry { Rect, Tile, area, encloses, overlaps }
 import ./quadtree { Cell, Node, count_enclosed, whole_families }
 
 // So many points for each `per_area` square units. It's a fraction so that comparisons are exact.
@@ -46,10 +46,12 @@ fn collect(node: Node, density: Density, edit spots: List<Cell>) {
 pub fn find(root: Node, density: Density) -> List<Cell> {
   claim is_permutation(result, smallest_dense(root, density))
   claim every spot in result { is_certain(spot, root, density) }
+  claim are_apart(result)
 
   var spots = List<Cell>()
   collect(root, density, edit spots)
   proof all_are_certain(root, density)
+  proof none_overlap(root, density)
   spots.sort_by(spot => -rough_density(spot))
   spots
 }
@@ -80,4 +82,40 @@ proof fn all_are_certain(node: Node, density: Density) {
   } by {
     all_are_certain(child, density)
   }
+}
+
+spec fn are_apart(spots: [Cell]) -> Bool {
+  every i in 0..spots.size {
+    every j in 0..spots.size { i == j or not overlaps(spots[i].rect, spots[j].rect) }
+  }
+}
+
+// Each quarter's spots lie inside it, and no two quarters overlap.
+proof fn none_overlap(node: Node, density: Density) {
+  claim every spot in smallest_dense(node, density) { encloses(node.tile, spot.rect) }
+  claim are_apart(smallest_dense(node, density))
+
+  if not node.children.is_empty() {
+    none_overlap(node.children[0], density)
+    none_overlap(node.children[1], density)
+    none_overlap(node.children[2], density)
+    none_overlap(node.children[3], density)
+    a = smallest_dense(node.children[0], density)
+    b = smallest_dense(node.children[1], density)
+    c = smallest_dense(node.children[2], density)
+    d = smallest_dense(node.children[3], density)
+    prove node.children.flat_map(child => smallest_dense(child, density)) == a + b + c + d
+    stay_apart(a, b)
+    stay_apart(a + b, c)
+    stay_apart(a + b + c, d)
+  }
+}
+
+proof fn stay_apart(first: [Cell], second: [Cell]) {
+  require are_apart(first), are_apart(second)
+  require every a in first {
+    every b in second { not overlaps(a.rect, b.rect) }
+  }
+
+  claim are_apart(first + second)
 }
