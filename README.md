@@ -55,7 +55,7 @@ For every region, budget and stream of points:
 - Every point in the region is accepted. One outside it is refused, and changes nothing.
 - A rectangle's true count lies within its bounds, and those are exactly the counts of the cells inside it and of the cells that overlap it.
 - `cells()` lists every cell, each before its quarters. A cell's guaranteed count is the sum of the listed counts inside it, and at least that many points really landed in its `rect`.
-- A hot spot's guaranteed count meets the density, and at least that many points really landed in it. Every cell whose guaranteed count meets the density is listed, unless a cell inside it is. No two hot spots overlap.
+- A hot spot's guaranteed count meets the density, and at least that many points really landed in it. Every cell whose guaranteed count meets the density is listed, unless a cell inside it is. No two hot spots overlap, and they come densest first, by their densities as F64s.
 - No cell larger than one unit holds more than the split threshold itself, or reaches it without being split. No family with fewer points than the threshold stays split, and a cell of one unit never splits.
 - The threshold starts at `split_at` and never falls. It rises exactly when "How it works" says, and by an eighth, rounded up.
 - Once it has risen, the threshold is at most 1 + 4.5 × levels × total ÷ budget. *Levels* is how many sizes the region's longer side has as it's halved down to one unit, so 11 for 1024.
@@ -67,4 +67,3 @@ A call panics if you give it a budget, `split_at`, density or raster size below 
 ## What's only tested
 - How tight the bounds are. The map is compared with a slow, plain version.
 - A raster of the region adds up to the total, and each pixel is within its bounds, apart from rounding. On five streams of 5 million points, with 20,000 nodes, a 32 × 32 raster put under 0.1% of them in a wrong pixel.
-- Hot spots come densest first.

@@ -211,6 +211,10 @@ pub fn DensityMap.hot_spots(self, density: Density) -> List<Cell> {
     }
   }
 
+  claim every at in 1..result.size {
+    hot_spots.per_unit(result[at - 1]) >= hot_spots.per_unit(result[at])
+  }
+
   hot_spots.find(@root, density)
 }
 

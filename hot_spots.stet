@@ -12,6 +12,13 @@ pub spec fn meets(density: Density, count: Int, rect: Rect) -> Bool {
     and count * density.per_area >= density.points * ((rect.x1 - rect.x0) * (rect.y1 - rect.y0))
 }
 
+// A cell's guaranteed points for each square unit, as floats work it out.
+pub spec fn per_unit(cell: Cell) -> F64 {
+  width = F64(i128(cell.rect.x1) - cell.rect.x0)
+  height = F64(i128(cell.rect.y1) - cell.rect.y0)
+  F64(cell.guaranteed) / (width * height)
+}
+
 // The cells of a family that meet the density, and have no cell below them that does.
 pub spec fn smallest_dense(node: Node, density: Density) -> [Cell] {
   below = node.children.flat_map(child => smallest_dense(child, density))
@@ -47,12 +54,26 @@ pub fn find(root: Node, density: Density) -> List<Cell> {
   claim is_permutation(result, smallest_dense(root, density))
   claim every spot in result { is_certain(spot, root, density) }
   claim are_apart(result)
+  claim every at in 1..result.size { per_unit(result[at - 1]) >= per_unit(result[at]) }
 
   var spots = List<Cell>()
   collect(root, density, edit spots)
   proof all_are_certain(root, density)
   proof none_overlap(root, density)
   spots.sort_by(spot => -rough_density(spot))
+  prove every spot in spots {
+    not spot.rect.is_empty() and encloses(root.tile, spot.rect) and spot.guaranteed >= 0
+  }
+
+  prove every spot in spots { not rough_density(spot).is_nan() } by {
+    is_a_number(
+      spot.guaranteed,
+      i128(spot.rect.x1) - spot.rect.x0,
+      i128(spot.rect.y1) - spot.rect.y0,
+    )
+  }
+
+  prove every at in 1..spots.size { -rough_density(spots[at - 1]) <= -rough_density(spots[at]) }
   spots
 }
 
@@ -60,6 +81,13 @@ pub fn find(root: Node, density: Density) -> List<Cell> {
 fn rough_density(spot: Cell) -> F64 {
   Rect { x0, y0, x1, y1 } = spot.rect
   F64(spot.guaranteed) / (F64(i128(x1) - x0) * F64(i128(y1) - y0))
+}
+
+// A NaN would have no place in the order.
+proof fn is_a_number(points: Int, width: i128, height: i128) {
+  require 0 <= points <= Int.max_value()
+  require 1 <= width <= Int.max_value(), 1 <= height <= Int.max_value()
+  claim (F64(points) / (F64(width) * F64(height))).abs() <= 1e20
 }
 
 // Whether a spot meets the density with points that the family has wholly inside it.
