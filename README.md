@@ -59,6 +59,7 @@ For every region, budget and stream of points:
 - No cell larger than one unit holds more than the split threshold itself, or reaches it without being split. No family with fewer points than the threshold stays split, and a cell of one unit never splits.
 - The threshold starts at `split_at` and never falls. It rises exactly when "How it works" says, and by an eighth, rounded up.
 - Once it has risen, the threshold is at most 1 + 4.5 × levels × total ÷ budget. *Levels* is how many sizes the region's longer side has as it's halved down to one unit, so 11 for 1024.
+- `raster` fails just when the table above says, and otherwise has the columns and rows that you asked for. A pixel that's wholly outside the region is exactly 0. All of a cell's width that's in view is shared among the columns, none of it twice, and so is its height among the rows.
 - No coordinate, however large, causes an overflow or an index out of range.
 
 ## What's checked at run time

@@ -243,5 +243,12 @@ pub fn DensityMap.raster(
     result.columns == columns and result.rows == rows and result.counts.size == columns * rows
   }
 
+  // No point is drawn outside the region.
+  claim if succeeds {
+    every at, count in result.counts {
+      raster.reaches_pixel(@region(), view, columns, rows, at) or count == 0.0
+    }
+  }
+
   raster.draw(@root, view, columns, rows, max_pixels)
 }

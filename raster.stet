@@ -32,8 +32,39 @@ type Axis { start: Int, end: Int, pixels: Size } where start < end and pixels >=
 // The part of a cell's width or height that's in one column or row.
 type Share { pixel: Size, fraction: F64 }
 
+// How much of from..to is in one of the equal pixels of start..end, times the number of pixels.
+spec fn length_in_pixel(from: Int, to: Int, start: Int, end: Int, pixels: Int, pixel: Int) -> Int {
+  min((to - start) * pixels, (end - start) * (pixel + 1))
+    - max((from - start) * pixels, (end - start) * pixel)
+}
+
+spec fn Axis.length_in(self, pixel: Int, from: Int, to: Int) -> Int {
+  length_in_pixel(from, to, @start, @end, @pixels, pixel)
+}
+
+// Whether some of a rectangle is in the pixel that's at an index of a raster's counts.
+pub spec fn reaches_pixel(rect: Rect, view: Rect, columns: Int, rows: Int, at: Int) -> Bool {
+  columns >= 1
+    and length_in_pixel(rect.x0, rect.x1, view.x0, view.x1, columns, at % columns) > 0
+    and length_in_pixel(rect.y0, rect.y1, view.y0, view.y1, rows, at / columns) > 0
+}
+
 fn Axis.shares(self, from: Int, to: Int) -> List<Share> {
-  claim every share in result { share.pixel < @pixels }
+  proved require max(from, @start) < min(to, @end)
+  claim every share in result {
+    share.pixel < @pixels and @length_in(share.pixel, from, to) > 0
+  }
+
+  // All of the side that's in view is shared out, and none of it twice.
+  claim every at in 1..result.size { result[at].pixel == result[at - 1].pixel + 1 }
+  claim result.sum(share => @length_in(share.pixel, from, to))
+    == (min(to, @end) - max(from, @start)) * @pixels
+  claim every share in result {
+    identical(
+      share.fraction,
+      F64(i128(@length_in(share.pixel, from, to))) / F64(i128((to - from) * @pixels)),
+    )
+  }
 
   // Distances are multiplied by the number of pixels, so that every edge is a whole number. Floats
   // couldn't tell the edges of a small cell apart if it were far from zero.
@@ -42,8 +73,13 @@ fn Axis.shares(self, from: Int, to: Int) -> List<Share> {
   high = (i128(to) - @start) * @pixels
 
   var shares = List<Share>()
-  if from >= @end { return shares }
-  for pixel in Int(max(low, 0) / pixel_size)..@pixels {
+  first = Int(max(low, 0) / pixel_size)
+  for pixel in first..@pixels {
+    invariant shares.size == pixel - first
+    invariant every at, share in shares { share.pixel == first + at }
+    invariant shares.sum(share => @length_in(share.pixel, from, to))
+      == max(min(high, pixel_size * pixel) - max(low, 0), 0)
+
     overlap = min(high, pixel_size * (pixel + 1)) - max(low, pixel_size * pixel)
     if overlap <= 0 { break }
     shares.push(Share { pixel, fraction: F64(overlap) / F64(high - low) })
@@ -69,6 +105,11 @@ pub fn draw(root: Node, view: Rect, columns: Int, rows: Int, max_pixels: Int) ->
 // Spreads a family's points, along with its share of those that stayed with its ancestors.
 fn paint(node: Node, inherited: F64, across: Axis, down: Axis, edit counts: [F64]) {
   proved require counts.size == across.pixels * down.pixels
+  spec view = Rect(across.start, down.start, across.end, down.end)
+  claim every at in 0..counts.size {
+    reaches_pixel(node.tile, view, across.pixels, down.pixels, at)
+      or identical(counts[at], (old counts)[at])
+  }
 
   tile = node.tile
   if not overlaps(tile, Rect(across.start, down.start, across.end, down.end)) { return }
