@@ -1,7 +1,7 @@
 // Compares the map with a slow version that has no tree, and no running totals.
 
 import densitymap { Cell, Point, Rect }
-import ./streams { Stream, area, is_in }
+import ./streams { Stream, WideStream, area, is_in, map_of }
 
 // A path has a letter for each quarter on the way down, so a family's paths share a prefix.
 data PlainCell { path: Text, rect: Rect, count: Int = 0 }
@@ -27,8 +27,8 @@ fn PlainMap.add(edit self, point: Point) {
 
 fn quarters(parent: PlainCell) -> List<PlainCell> {
   Rect { x0, y0, x1, y1 } = parent.rect
-  x = (x0 + x1).floor_div(2)
-  y = (y0 + y1).floor_div(2)
+  x = Int((i128(x0) + x1) >> 1)
+  y = Int((i128(y0) + y1) >> 1)
   [
     PlainCell { path: parent.path + "a", rect: Rect(x0, y0, x, y) },
     PlainCell { path: parent.path + "b", rect: Rect(x, y0, x1, y) },
@@ -58,17 +58,32 @@ fn PlainMap.listing(self) -> List<Cell> {
   })
 }
 
-test "the cells are those of the plain version" (stream: Stream) {
+fn expect_same_as_plain(region: Rect, budget: Int, split_at: Int, points: [Point]) {
   var plain = PlainMap {
-    cells: [PlainCell { path: "", rect: stream.region() }],
-    budget: stream.budget,
-    threshold: stream.split_at,
+    cells: [PlainCell { path: "", rect: region }],
+    budget,
+    threshold: split_at,
   }
 
-  for point in stream.points() { plain.add(point) }
-  map = stream.full_map()
+  for point in points { plain.add(point) }
+  map = map_of(region, budget, split_at, points)
   expect map.cells() == plain.listing()
   expect map.split_threshold == plain.threshold
+}
+
+test "the cells are those of the plain version" (stream: Stream) {
+  expect_same_as_plain(stream.region(), stream.budget, stream.split_at, stream.points())
+}
+
+test "the cells are those of the plain version, in a region of any size" (stream: WideStream) {
+  set_time_limit(120s)
+  expect_same_as_plain(stream.region(), stream.budget, stream.split_at, stream.points())
+}
+
+test "the cells are those of the plain version, as a large budget fills" {
+  set_time_limit(120s)
+  parabola = List.filled_by(5000, at => Point(at * 199, at * at / 25))
+  expect_same_as_plain(Rect(0, 0, 1_000_000, 1_000_000), 1500, 1, parabola)
 }
 
 test "after each point, no crowded cell is left whole and no light family is left split" (

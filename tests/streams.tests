@@ -1,6 +1,7 @@
 // Maps and streams of points, for the other tests in this folder.
 
 import densitymap { DensityMap, Point, Rect }
+import random
 
 // With so few places, points often land on each other and on the edges of cells.
 pub type Coordinate = Int where -4 <= it <= 14
@@ -21,9 +22,55 @@ pub fn Stream.points(self) -> List<Point> {
 
 pub fn Stream.empty_map(self) -> DensityMap { DensityMap(@region(), @budget, @split_at) }
 
-pub fn Stream.full_map(self) -> DensityMap {
-  var map = @empty_map()
-  for point in @points() { map.add(point) }
+pub fn Stream.full_map(self) -> DensityMap { map_of(@region(), @budget, @split_at, @points()) }
+
+type Bits = Int where 0 <= it <= 63
+type Budget = Int where 1 <= it <= 300
+
+// A region of any size in any place, with crowds of every scale.
+pub data WideStream {
+  width_bits: Bits,
+  height_bits: Bits,
+  budget: Budget,
+  split_at: Side,
+  seed: u32,
+}
+
+pub fn WideStream.region(self) -> Rect {
+  var rng = random.new(@seed)
+  (x0, x1) = any_span(edit rng, @width_bits)
+  (y0, y1) = any_span(edit rng, @height_bits)
+  Rect(x0, y0, x1, y1)
+}
+
+fn any_span(edit rng: random.Rng, bits: Bits) -> (Int, Int) {
+  longest = max(Int.max_value() >> (63 - bits), 1)
+  length = if rng.below(4) == 0 { longest } else { longest - rng.below(longest / 2 + 1) }
+  last = Int.max_value() - length
+  start = [Int.min_value(), -length / 2, rng.below(last + 1), last][rng.below(4)]
+  (start, start + length)
+}
+
+pub fn WideStream.points(self) -> List<Point> {
+  Rect { x0, y0, x1, y1 } = @region()
+  var rng = random.new(@seed), points = List<Point>()
+  for _ in 0..=rng.below(12) {
+    scale = [0, rng.below(8), rng.below(64), 63][rng.below(4)]
+    (width, height) = (max((x1 - x0) >> scale, 1), max((y1 - y0) >> scale, 1))
+    (x, y) = (x0 + rng.below(x1 - x0 - width + 1), y0 + rng.below(y1 - y0 - height + 1))
+    for _ in 0..=rng.below(200) {
+      points.push(Point(x + rng.below(width), y + rng.below(height)))
+    }
+  }
+
+  points + [Point(x0, y0), Point(x1 - 1, y1 - 1)]
+}
+
+pub fn WideStream.full_map(self) -> DensityMap { map_of(@region(), @budget, @split_at, @points()) }
+
+pub fn map_of(region: Rect, budget: Int, split_at: Int, points: [Point]) -> DensityMap {
+  var map = DensityMap(region, budget, split_at)
+  for point in points { map.add(point) }
   map
 }
 
@@ -31,7 +78,7 @@ pub fn is_in(point: Point, rect: Rect) -> Bool {
   point.x >= rect.x0 and point.x < rect.x1 and point.y >= rect.y0 and point.y < rect.y1
 }
 
-pub fn area(rect: Rect) -> Int { (rect.x1 - rect.x0) * (rect.y1 - rect.y0) }
+pub fn area(rect: Rect) -> i128 { i128(rect.x1 - rect.x0) * (rect.y1 - rect.y0) }
 
 // The root holds 2 points, its first quarter holds 2, and the unit cell at (1, 1) holds 3.
 pub fn seven_in_one_place() -> DensityMap {
