@@ -66,5 +66,5 @@ For every region, budget and stream of points:
 A call panics if you give it a budget, `split_at`, density or raster size below 1, or ask a raster for a pixel that it doesn't have. The counts and the threshold are checked for overflow, which would take 8 × 10^18 points.
 
 ## What's only tested
-- How tight the bounds are. The map is compared with a slow, plain version.
-- A raster of the region adds up to the total, and each pixel is within its bounds, apart from rounding. On five streams of 5 million points, with 20,000 nodes, a 32 × 32 raster put under 0.1% of them in a wrong pixel.
+- A raster's estimates, since its proof stops where a cell's points are multiplied by their shares and added to the pixels. Apart from rounding, a raster of the region adds up to the total, each pixel is within its bounds, and a finer raster adds up to a coarser one. Those are tried on regions and views with sides up to 2^63, and on pixels that cut through units. On five streams of 5 million points, with 20,000 nodes, a 32 × 32 raster put under 0.1% of them in a wrong pixel.
+- That a point is counted in the smallest cell that has it, and stays there until its family folds. The proofs only limit how many points each cell holds. The map is compared with a slow, plain version, on regions of any size with budgets up to 300, and once with 1,500.

@@ -8,6 +8,7 @@ const budget = 20_000
 const side = 1 << 20
 const pixels = 32
 const pixel_side = side / pixels
+const rounding = 1e-3
 
 type Shape = even | cluster | diagonal | one_place | moving
 
@@ -36,10 +37,21 @@ fn compare(map: DensityMap, exact: [Int]) -> F64 {
       fail Mismatch { what: "bounds of pixel {at}" }
     }
 
+    if not (F64(bounds.lower) - rounding <= raster.counts[at] <= F64(bounds.upper) + rounding) {
+      fail Mismatch { what: "the estimate of pixel {at}" }
+    }
+
     misplaced += max(raster.counts[at] - F64(count), 0.0)
   }
 
   misplaced / F64(points)
+}
+
+// A screen's pixels don't line up with the cells.
+fn check_screen_total(map: DensityMap) {
+  var sum = 0.0
+  for count in map.raster(map.region(), 1920, 1080).counts { sum += count }
+  if not ((sum - F64(points)).abs() <= rounding) { fail Mismatch { what: "the raster's total" } }
 }
 
 fn run(shape: Shape) {
@@ -64,6 +76,7 @@ fn run(shape: Shape) {
   }
 
   if misplaced > 0.001 { fail Mismatch { what: "the raster" } }
+  check_screen_total(map)
 }
 
 fn main() {

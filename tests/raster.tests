@@ -1,5 +1,6 @@
 import densitymap { BadRaster, DensityMap, Point, Rect }
-import ./streams { Coordinate, Side, Stream, seven_in_one_place }
+import random
+import ./streams { Coordinate, Side, Stream, WideStream, seven_in_one_place }
 
 const rounding = 1e-9
 
@@ -32,6 +33,86 @@ test "each pixel's estimate is within its bounds" (stream: Stream, x: Coordinate
     for column in 0..5 {
       bounds = map.bounds(Rect(x + 2 * column, y + 3 * row, x + 2 * column + 2, y + 3 * row + 3))
       expect F64(bounds.lower) - rounding <= raster.at(column, row) <= F64(bounds.upper) + rounding
+    }
+  }
+}
+
+test "a raster of a region of any size adds up to the total" (
+  stream: WideStream,
+  columns: Side,
+  rows: Side,
+) {
+  map = stream.full_map()
+  everything = Rect(Int.min_value(), Int.min_value(), Int.max_value(), Int.max_value())
+  for view in [map.region(), everything] {
+    var sum = 0.0
+    for count in map.raster(view, columns, rows).counts {
+      expect count >= 0.0
+      sum += count
+    }
+
+    expect (sum - F64(map.total())).abs() <= rounding
+  }
+}
+
+// A view around one of the points, which reaches any distance from it on each side.
+fn any_view(points: [Point], seed: u32) -> Rect {
+  var rng = random.new(seed)
+  Point { x, y } = points[rng.below(points.size)]
+  reach = Int.max_value() >> [rng.below(63), 62 - rng.below(8)][rng.below(2)]
+  Rect(
+    x.saturating_sub(rng.below(reach)),
+    y.saturating_sub(rng.below(reach)),
+    x.saturating_add(1 + rng.below(reach)),
+    y.saturating_add(1 + rng.below(reach)),
+  )
+}
+
+// The whole numbers on each side of a pixel's edge, which are the same if it's on one.
+data Edge { below: Int, above: Int }
+
+fn edges(start: Int, end: Int, pixels: Int) -> List<Edge> {
+  List.filled_by(pixels + 1, at => {
+    scaled = (i128(end) - start) * at
+    Edge { below: Int(start + scaled / pixels), above: Int(start + (scaled + pixels - 1) / pixels) }
+  })
+}
+
+test "a pixel that cuts through units is between the bounds inside it and around it" (
+  stream: WideStream,
+  columns: Side,
+  rows: Side,
+  seed: u32,
+) {
+  map = stream.full_map()
+  for view in [map.region(), any_view(stream.points(), seed)] {
+    raster = map.raster(view, columns, rows)
+    (xs, ys) = (edges(view.x0, view.x1, columns), edges(view.y0, view.y1, rows))
+    for row in 0..rows {
+      for column in 0..columns {
+        inside = Rect(xs[column].above, ys[row].above, xs[column + 1].below, ys[row + 1].below)
+        around = Rect(xs[column].below, ys[row].below, xs[column + 1].above, ys[row + 1].above)
+        expect raster.at(column, row) >= F64(map.bounds(inside).lower) - rounding
+        expect raster.at(column, row) <= F64(map.bounds(around).upper) + rounding
+      }
+    }
+  }
+}
+
+test "a pixel's estimate is the sum of those of its parts" (
+  stream: WideStream,
+  columns: Side,
+  rows: Side,
+  seed: u32,
+) {
+  map = stream.full_map()
+  view = any_view(stream.points(), seed)
+  (coarse, fine) = (map.raster(view, columns, rows), map.raster(view, 3 * columns, 2 * rows))
+  for row in 0..rows {
+    for column in 0..columns {
+      var sum = 0.0
+      for part in 0..6 { sum += fine.at(3 * column + part % 3, 2 * row + part / 3) }
+      expect (sum - coarse.at(column, row)).abs() <= rounding * sum
     }
   }
 }
