@@ -115,6 +115,9 @@ pub fn DensityMap.total(self) -> Int {
 // Counts a point. One that's outside the region is refused, and changes nothing.
 pub fn DensityMap.add(edit self, point: Point) fails OutsideRegion {
   claim succeeds == @region().has(point)
+
+  // `true_count` tests the edges itself, so this would catch a slip in `has`.
+  claim succeeds == (true_count([point], @region()) == 1)
   claim if succeeds { @accepted == old @accepted + [point] } else { identical(self, old self) }
   claim @region() == (old self).region() and @node_budget == old @node_budget
   claim @split_at == old @split_at

@@ -31,6 +31,22 @@ pub fn overlaps(a: Rect, b: Rect) -> Bool {
   max(a.x0, b.x0) < min(a.x1, b.x1) and max(a.y0, b.y0) < min(a.y1, b.y1)
 }
 
+// The code and its claims both use `encloses` and `overlaps`, so these say what they mean in
+// points.
+pub proof fn enclosing_has_every_point(outer: Rect, inner: Rect, point: Point) {
+  require inner.has(point)
+  claim if encloses(outer, inner) { outer.has(point) }
+  claim if outer.has(Point(inner.x0, inner.y0)) and outer.has(Point(inner.x1 - 1, inner.y1 - 1)) {
+    encloses(outer, inner)
+  }
+}
+
+pub proof fn overlapping_shares_a_point(a: Rect, b: Rect, point: Point) {
+  spec corner = Point(max(a.x0, b.x0), max(a.y0, b.y0))
+  claim if overlaps(a, b) { a.has(corner) and b.has(corner) }
+  claim if a.has(point) and b.has(point) { overlaps(a, b) }
+}
+
 // Whether the width and the height are Ints, and aren't negative.
 pub fn is_measurable(rect: Rect) -> Bool {
   0 <= i128(rect.x1) - rect.x0 <= Int.max_value()

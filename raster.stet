@@ -8,6 +8,7 @@ pub data Raster { columns: Size, rows: Size, counts: List<F64> } where counts.si
 
 pub fn Raster.at(self, column: Int, row: Int) -> F64 {
   require 0 <= column < @columns, 0 <= row < @rows
+  claim identical(result, @counts[@columns * row..@columns * (row + 1)][column])
 
   @counts[row * @columns + column]
 }
