@@ -3,7 +3,7 @@
 import ./geometry { Rect, encloses }
 import ./quadtree {
   Cell, Node, all_cells, count_enclosed, count_listed, follows_threshold, is_folded, is_refined,
-  sum_of_four, whole_families,
+  whole_families,
 }
 
 // Whether a cell's guaranteed count is just what the family has wholly inside it.
@@ -33,10 +33,6 @@ proof fn inside_one_quarter(node: Node, at: Int, rect: Rect) {
   prove every other, child in node.children { other == at or count_enclosed(child, rect) == 0 } by {
     whole_families(child, rect)
   }
-
-  prove not encloses(rect, node.tile)
-
-  sum_of_four(node.children, child => count_enclosed(child, rect))
 }
 
 pub proof fn listed_counts_add_up(node: Node, rect: Rect) {

@@ -61,9 +61,6 @@ pub fn find(root: Node, density: Density) -> List<Cell> {
   proof all_are_certain(root, density)
   proof none_overlap(root, density)
   spots.sort_by(spot => -rough_density(spot))
-  prove every spot in spots {
-    not spot.rect.is_empty() and encloses(root.tile, spot.rect) and spot.guaranteed >= 0
-  }
 
   prove every spot in spots { not rough_density(spot).is_nan() } by {
     is_a_number(

@@ -73,15 +73,16 @@ pub proof fn nodes_need_points(node: Node, threshold: Int, side: Int) {
     sum_of_four(node.children, child => family_size(child))
     sum_of_four(node.children, child => child.weight)
     prove levels(side) == levels(half) + 1
-    prove family_size(node) == 1 + family_size(a) + family_size(b) + family_size(c) + family_size(d)
     prove node.weight == node.count + a.weight + b.weight + c.weight + d.weight
     prove node.weight >= threshold
+
+    // The quarters' weights pay for the nodes below them, and this family's for the four quarters.
     prove (family_size(node) - 5) * threshold <= 4 * (levels(half) - 1) * (node.weight - node.count)
     prove (levels(half) - 1) * node.count >= 0
   }
 }
 
-pub proof fn sum_of_four(nodes: [Node], amount: fn(Node) -> Int) {
+proof fn sum_of_four(nodes: [Node], amount: fn(Node) -> Int) {
   require nodes.size == 4
   claim nodes.sum(amount)
     == amount(nodes[0]) + amount(nodes[1]) + amount(nodes[2]) + amount(nodes[3])
