@@ -21,6 +21,5 @@
 - A side of odd length gives its extra unit to the quarters with the larger coordinate.
 - A cell that's one unit wide or high still splits into four. Two of those are empty: they count against the budget and are listed, but are never hot spots.
 - A split takes four nodes, so a budget under 5 leaves the region as one cell.
-- The threshold's rise is rounded up, and the threshold never falls.
 - Hot spots are ordered by a rounded density, so two that agree to about 15 digits may come in either order.
-- A raster's first row and column are at the view's lowest y and x. Pixels outside the region are 0.
+- A raster's first row and column are at the view's lowest y and x.

@@ -49,22 +49,22 @@ A node takes about 70 bytes. Adding a point took 50 to 110 ns with a budget of 2
 A raster takes 8 bytes for each pixel, and while it's drawn, 16 for each column and row. The default `max_pixels` allows 16,384 × 16,384, which is 2 GiB. A raster that's within `max_pixels` but doesn't fit in memory stops your program, so lower it on a small machine, or if the size comes from outside.
 
 ## What's proved
-For every region, budget and stream of points:
+For every region, budget and stream of points, as long as memory doesn't run out:
 - The counts in all cells add up exactly to the points accepted.
 - The node budget is never exceeded.
 - Every point in the region is accepted. One outside it is refused, and changes nothing.
 - A rectangle's true count lies within its bounds, and those are exactly the counts of the cells inside it and of the cells that overlap it.
-- `cells()` lists every cell, each before its quarters. A cell's guaranteed count is the sum of the listed counts inside it, and at least that many points really landed in its `rect`.
+- `cells()` lists every cell, each before its quarters. A cell's guaranteed count is its own count plus those of the listed cells inside it, and at least that many points really landed in its `rect`.
 - A hot spot's guaranteed count meets the density, and at least that many points really landed in it. Every cell whose guaranteed count meets the density is listed, unless a cell inside it is. No two hot spots overlap, and they come densest first, by their densities as F64s.
 - No cell larger than one unit holds more than the split threshold itself, or reaches it without being split. No family with fewer points than the threshold stays split, and a cell of one unit never splits.
 - The threshold starts at `split_at` and never falls. It rises exactly when "How it works" says, and by an eighth, rounded up.
-- Once it has risen, the threshold is at most 1 + 4.5 × levels × total ÷ budget. *Levels* is how many sizes the region's longer side has as it's halved down to one unit, so 11 for 1024.
-- `raster` fails just when the table above says, and otherwise has the columns and rows that you asked for. A pixel that's wholly outside the region is exactly 0. All of a cell's width that's in view is shared among the columns, none of it twice, and so is its height among the rows.
+- Once it has risen, the threshold is at most 1 + 4.5 × levels × total ÷ budget. *Levels* is how many sizes the region's longer side has as it's halved down to one unit, so 11 for 1024. That's a worst case: on five long streams whose ceiling was 23,626, the threshold ended between 251 and 1,317.
+- `raster` fails just when the table above says, and otherwise has the columns and rows that you asked for. A pixel that's wholly outside the region is exactly 0. The step that divides a width or height among the pixels shares out all of it that's in view, and none of it twice. The rest of the drawing is only tested.
 - No coordinate, however large, causes an overflow or an index out of range.
 
 ## What's checked at run time
-A call panics if you give it a budget, `split_at`, density or raster size below 1, or ask a raster for a pixel that it doesn't have. The counts and the threshold are checked for overflow, which would take 8 × 10^18 points.
+A call panics if you give it a budget, `split_at`, density, raster size or `max_pixels` below 1, or ask a raster for a pixel that it doesn't have. The counts and the threshold are checked for overflow, which would take 8 × 10^18 points.
 
 ## What's only tested
-- A raster's estimates, since its proof stops where a cell's points are multiplied by their shares and added to the pixels. Apart from rounding, a raster of the region adds up to the total, each pixel is within its bounds, and a finer raster adds up to a coarser one. Those are tried on regions and views with sides up to 2^63, and on pixels that cut through units. On five streams of 5 million points, with 20,000 nodes, a 32 × 32 raster put under 0.1% of them in a wrong pixel.
+- A raster's estimates. Apart from rounding, a raster of the region adds up to the total, each pixel is within its bounds, and a finer raster adds up to a coarser one. Those are tried on regions and views with sides up to 2^63, and on pixels that cut through units. On five streams of 5 million points, with 20,000 nodes, a 32 × 32 raster put under 0.1% of them in a wrong pixel.
 - That a point is counted in the smallest cell that has it, and stays there until its family folds. The proofs only limit how many points each cell holds. The map is compared with a slow, plain version, on regions of any size with budgets up to 300, and once with 1,500.
