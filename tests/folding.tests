@@ -1,0 +1,26 @@
+// What a full map gives up, and what it keeps.
+
+import densitymap { Bounds, Density, DensityMap, Point, Rect }
+import random
+
+test "a full map doesn't forget the one place that all its points are in" {
+  // Five splits fill the budget, and each leaves 16 points with a larger cell.
+  var map = DensityMap(Rect(0, 0, 1024, 1024), node_budget: 21)
+  for total in 1..=20_000 {
+    map.add(Point(300, 700))
+    expect map.bounds(Rect(288, 672, 320, 704))
+      == Bounds { lower: max(total - 80, 0), upper: total }
+  }
+}
+
+test "buttons that are equally busy stay hot spots, in a map that can't refine them all" {
+  set_time_limit(120s)
+  var rng = random.new(3), map = DensityMap(Rect(0, 0, 1024, 1024), node_budget: 1000)
+  buttons = List.filled_by(50, _ => Point(rng.below(1024), rng.below(1024)))
+  for clicks in 1..=15_000 {
+    for button in buttons { map.add(button) }
+    if clicks % 200 != 0 { continue }
+    spots = map.hot_spots(Density { points: clicks / 2, per_area: 32 * 32 })
+    expect buttons.count(button => spots.any(spot => spot.rect.has(button))) == 50
+  }
+}
