@@ -12,7 +12,7 @@ import ./geometry { encloses, is_measurable, levels, longer_side }
 import ./hot_spots { meets }
 import ./quadtree {
   Node, all_cells, count_enclosed, count_listed, count_overlapped, family_size, fills_leaf,
-  follows_threshold, is_folded, is_refined,
+  follows_threshold, has_split_cell, is_folded, is_refined, leaf_at,
 }
 import ./raster
 
@@ -131,8 +131,27 @@ pub fn DensityMap.add(edit self, point: Point) fails OutsideRegion {
     @split_threshold == before
   }
 
+  // Only light families fold, whatever the threshold does. One that folds isn't where the point
+  // landed, and has under a node's fair share, or no more points than a cell that needs its room.
+  claim if succeeds {
+    every rect: Rect {
+      every guaranteed: Int {
+        if has_split_cell(old @root, rect, guaranteed) {
+          if rect.has(point) {
+            has_split_cell(@root, rect, guaranteed + 1)
+          } else {
+            has_split_cell(@root, rect, guaranteed)
+              or guaranteed * @node_budget < @total()
+              or (lacks_room and guaranteed <= leaf_at(old @root, point).count + 1)
+          }
+        }
+      }
+    }
+  }
+
   if not @root.tile.has(point) { fail OutsideRegion { point } }
 
+  proof quadtree.split_cells_are_heavy(@root, @split_threshold)
   @accepted = proof_only(@accepted + [point])
   outcome = @root.add(point, @split_threshold, has_room: @node_budget - @node_count >= 4)
   if outcome is :split { @node_count += 4 }

@@ -53,6 +53,29 @@ pub spec fn fills_leaf(node: Node, point: Point, threshold: Int) -> Bool {
   any child in node.children { fills_leaf(child, point, threshold) }
 }
 
+// The smallest of a family's cells that has the point.
+pub spec fn leaf_at(node: Node, point: Point) -> Cell {
+  if node.children.is_empty() { return node.cell() }
+  leaf_at(node.children[quadrant_of(node.tile, point)], point)
+}
+
+// Whether the rectangle is one of a family's split cells, and has that guaranteed count.
+pub spec fn has_split_cell(node: Node, rect: Rect, guaranteed: Int) -> Bool {
+  claim if result { encloses(node.tile, rect) and guaranteed <= node.weight }
+
+  (node.tile == rect and node.weight == guaranteed and not node.children.is_empty())
+    or any child in node.children { has_split_cell(child, rect, guaranteed) }
+}
+
+pub proof fn split_cells_are_heavy(node: Node, threshold: Int) {
+  require is_folded(node, threshold)
+  claim every rect: Rect {
+    every guaranteed: Int {
+      if has_split_cell(node, rect, guaranteed) { guaranteed >= threshold }
+    }
+  }
+}
+
 pub proof fn stays_refined(node: Node, threshold: Int, higher: Int) {
   claim if is_refined(node, threshold) and threshold <= higher { is_refined(node, higher) }
 }
@@ -110,6 +133,15 @@ pub fn Node.add(edit self, point: Point, threshold: Int, has_room: Bool) -> Outc
     count_overlapped(self, rect) >= count_overlapped(old self, rect) + Int(rect.has(point))
   }
 
+  claim if result is :needs_room { leaf_at(old self, point).count + 1 >= threshold }
+  claim every rect: Rect {
+    every guaranteed: Int {
+      if has_split_cell(old self, rect, guaranteed) {
+        has_split_cell(self, rect, guaranteed + Int(rect.has(point)))
+      }
+    }
+  }
+
   proof stays_refined(self, threshold, threshold + 1)
   @weight += 1
   if not @children.is_empty() {
@@ -137,6 +169,13 @@ pub fn Node.fold(edit self, threshold: Int) -> Int {
   claim if is_refined(old self, threshold) { is_refined(self, threshold) }
   claim terminates
   claim every rect: Rect { is_no_tighter(self, old self, rect) }
+  claim every rect: Rect {
+    every guaranteed: Int {
+      if has_split_cell(old self, rect, guaranteed) and guaranteed >= threshold {
+        has_split_cell(self, rect, guaranteed)
+      }
+    }
+  }
 
   var freed = 0
 
