@@ -40,7 +40,7 @@ Coordinates are Ints, in a unit that you choose. For degrees or meters, scale an
 ## How it works
 A point is counted in the smallest cell that has it. When a cell's count reaches the *split threshold*, it splits into four, unless it's a single unit. It keeps that count, since nobody knows which quarters those points were in. A cell's *guaranteed count* is its own plus those of all the cells inside it.
 
-The threshold starts at `split_at`. It rises by an eighth whenever a cell needs to split and the budget has no room, or the total passes the threshold times the budget. Each family of cells that has fewer points than the new threshold then folds back into one cell.
+The threshold starts at `split_at`. It rises by one whenever a cell needs to split and the budget has no room, or the total passes the threshold times the budget. Each family of cells that has fewer points than the new threshold then folds back into one cell. Those are the lightest that are split.
 
 A rectangle's lower count comes from the cells wholly inside it, and its upper count adds the cells that its edge cuts. Each of those holds at most the threshold, so raise the budget for tighter bounds. A raster shares a parent's points among its quarters as the later points fell, and spreads them evenly over a cell that isn't split. The map never forgets, so make a new one for each period that you want to see alone.
 
@@ -57,13 +57,14 @@ For every region, budget and stream of points, as long as memory doesn't run out
 - `cells()` lists every cell, each before its quarters. A cell's guaranteed count is its own count plus those of the listed cells inside it, and at least that many points really landed in its `rect`.
 - A hot spot's guaranteed count meets the density, and at least that many points really landed in it. Every cell whose guaranteed count meets the density is listed, unless a cell inside it is. No two hot spots overlap, and they come densest first, by their densities as F64s.
 - No cell larger than one unit holds more than the split threshold itself, or reaches it without being split. No family with fewer points than the threshold stays split, and a cell of one unit never splits.
-- The threshold starts at `split_at` and never falls. It rises exactly when "How it works" says, and by an eighth, rounded up.
-- Once it has risen, the threshold is at most 1 + 4.5 × levels × total ÷ budget. *Levels* is how many sizes the region's longer side has as it's halved down to one unit, so 11 for 1024. That's a worst case: on five long streams whose ceiling was 23,626, the threshold ended between 251 and 1,317.
+- The threshold starts at `split_at` and never falls. It rises exactly when "How it works" says, and by one.
+- Only light families fold. One that folds isn't where the new point landed, and has under total ÷ budget points, or no more than the cell that needs its room.
+- Once it has risen, the threshold is at most 1 + 4 × levels × total ÷ budget. *Levels* is how many sizes the region's longer side has as it's halved down to one unit, so 11 for 1024. That's a worst case: on five long streams whose ceiling was 21,001, the threshold ended between 250 and 1,232.
 - `raster` fails just when the table above says, and otherwise has the columns and rows that you asked for. A pixel that's wholly outside the region is exactly 0. The step that divides a width or height among the pixels shares out all of it that's in view, and none of it twice. The rest of the drawing is only tested.
 - No coordinate, however large, causes an overflow or an index out of range.
 
 ## What's checked at run time
-A call panics if you give it a budget, `split_at`, density, raster size or `max_pixels` below 1, or ask a raster for a pixel that it doesn't have. The counts and the threshold are checked for overflow, which would take 8 × 10^18 points.
+A call panics if you give it a budget, `split_at`, density, raster size or `max_pixels` below 1, or ask a raster for a pixel that it doesn't have. The counts and the threshold are checked for overflow, which would take 9 × 10^18 points.
 
 ## What's only tested
 - A raster's estimates. Apart from rounding, a raster of the region adds up to the total, each pixel is within its bounds, and a finer raster adds up to a coarser one. Those are tried on regions and views with sides up to 2^63, and on pixels that cut through units. On five streams of 5 million points, with 20,000 nodes, a 32 × 32 raster put under 0.1% of them in a wrong pixel.

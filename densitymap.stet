@@ -56,10 +56,9 @@ pub spec fn true_count(points: [Point], rect: Rect) -> Int {
   points.count(point => rect.x0 <= point.x < rect.x1 and rect.y0 <= point.y < rect.y1)
 }
 
-// Whether a threshold is at most 1 + 4.5 * levels * total / budget. That's the four nodes that a
-// split takes, and an eighth more for the last rise.
+// Whether a threshold is at most 1 + 4 * levels * total / budget. A split takes four nodes.
 pub spec fn is_within_ceiling(threshold: Int, region: Rect, total: Int, budget: Int) -> Bool {
-  2 * (threshold - 1) * budget <= 9 * levels(longer_side(region)) * total
+  (threshold - 1) * budget <= 4 * levels(longer_side(region)) * total
 }
 
 pub type BadRegion = empty | too_large
@@ -122,11 +121,11 @@ pub fn DensityMap.add(edit self, point: Point) fails OutsideRegion {
   claim @region() == (old self).region() and @node_budget == old @node_budget
   claim @split_at == old @split_at
 
-  // The threshold never falls. It rises by an eighth, rounded up, and for just two reasons.
+  // The threshold never falls. It rises by one, and for just two reasons.
   spec before = old @split_threshold
   spec lacks_room = fills_leaf(old @root, point, before) and old @node_count + 4 > old @node_budget
   claim if succeeds and (lacks_room or @total() > before * @node_budget) {
-    @split_threshold == before + (before + 7) / 8
+    @split_threshold == before + 1
   } else {
     @split_threshold == before
   }
@@ -167,11 +166,11 @@ pub fn DensityMap.add(edit self, point: Point) fails OutsideRegion {
   }
 }
 
-// Folding visits every node, so the threshold rises by an eighth at a time. That's about six folds
-// each time that the total doubles.
+// The nested cells around a tight crowd weigh nearly the same, so any larger step could fold them
+// all at once.
 fn raised(threshold: Positive) -> Positive {
-  threshold.checked_add(threshold.ceil_div(8))
-    else panic("no stream has the 8 * 10^18 points that it takes to get here")
+  threshold.checked_add(1)
+    else panic("no stream has the 9 * 10^18 points that it takes to get here")
 }
 
 // Lists every cell, each before its quarters. A cell that's one unit wide or high splits into two

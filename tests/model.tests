@@ -38,7 +38,7 @@ fn quarters(parent: PlainCell) -> List<PlainCell> {
 }
 
 fn PlainMap.coarsen(edit self) {
-  @threshold += (@threshold + 7) / 8
+  @threshold += 1
   var kept = List<PlainCell>()
   for cell in @cells {
     if cell.path != "" and @weight(cell.path[..cell.path.size - 1]) < @threshold { continue }
