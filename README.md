@@ -44,7 +44,7 @@ The threshold starts at `split_at`. It rises by one whenever a cell needs to spl
 
 A rectangle's lower count comes from the cells wholly inside it, and its upper count adds the cells that its edge cuts. Each of those holds at most the threshold, so raise the budget for tighter bounds. A raster shares a parent's points among its quarters as the later points fell, and spreads them evenly over a cell that isn't split. The map never forgets, so make a new one for each period that you want to see alone.
 
-A node takes about 70 bytes. Adding a point took 50 to 110 ns with a budget of 20,000 nodes, and 550 ns with a million.
+A node takes about 80 bytes. In a region of 2^20 × 2^20, adding a point took 80 to 160 ns with a budget of 20,000 nodes, and about 1 µs with a million. Deep trees cost more: 100 busy units in a region of 2^62 × 2^62 took 900 ns with 20,000 nodes.
 
 A raster takes 8 bytes for each pixel, and while it's drawn, 16 for each column and row. The default `max_pixels` allows 16,384 × 16,384, which is 2 GiB. A raster that's within `max_pixels` but doesn't fit in memory stops your program, so lower it on a small machine, or if the size comes from outside.
 

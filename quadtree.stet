@@ -13,12 +13,17 @@ pub type Node {
   // The counts of the whole family.
   pub readonly weight: Int = 0,
   pub readonly children: List<Node> = [],
+  // No split node in the family weighs less than this. Weights only grow, so it's left to go stale
+  // until a fold gets here.
+  weight_floor: Int = Int.max_value(),
 }
   claim 0 <= @count <= @weight
   claim @weight == @count + @children.sum(child => child.weight)
   claim @children.size == 0 or (@children.size == 4 and is_divisible(@tile))
   claim every quadrant, child in @children { child.tile == quarter(@tile, quadrant) }
   claim if @tile.is_empty() { @weight == 0 }
+  claim @children.is_empty() or @weight_floor <= @weight
+  claim every child in @children { @weight_floor <= child.weight_floor }
 
 // What became of the leaf that counted a point.
 pub type Outcome = counted | split | needs_room
@@ -134,6 +139,7 @@ pub fn Node.add(edit self, point: Point, threshold: Int, has_room: Bool) -> Outc
   }
 
   claim if result is :needs_room { leaf_at(old self, point).count + 1 >= threshold }
+  claim result is :split or @weight_floor == old @weight_floor
   claim every rect: Rect {
     every guaranteed: Int {
       if has_split_cell(old self, rect, guaranteed) {
@@ -145,13 +151,20 @@ pub fn Node.add(edit self, point: Point, threshold: Int, has_room: Bool) -> Outc
   proof stays_refined(self, threshold, threshold + 1)
   @weight += 1
   if not @children.is_empty() {
-    return @children[quadrant_of(@tile, point)].add(point, threshold, has_room)
+    quadrant = quadrant_of(@tile, point)
+    outcome = @children[quadrant].add(point, threshold, has_room)
+    if outcome is :split {
+      @weight_floor = min(@weight_floor, @children[quadrant].weight_floor)
+    }
+
+    return outcome
   }
 
   @count += 1
   if @count < threshold or not is_divisible(@tile) { return :counted }
   if not has_room { return :needs_room }
   @children = empty_quarters(@tile)
+  @weight_floor = @weight
   :split
 }
 
@@ -177,14 +190,21 @@ pub fn Node.fold(edit self, threshold: Int) -> Int {
     }
   }
 
-  var freed = 0
+  // The threshold can rise with every point, so a fold mustn't visit every node.
+  if threshold <= @weight_floor {
+    proof nothing_to_fold(self, threshold)
+    return 0
+  }
 
+  var freed = 0
+  @weight_floor = @weight
   for edit child in @children {
     invariant freed >= 0
     invariant freed + @children.sum(each => family_size(each)) == family_size(old self) - 1
 
     // allow(deep-input): each level halves the sides of a tile, so there are at most 64.
     freed += child.fold(threshold)
+    @weight_floor = min(@weight_floor, child.weight_floor)
   }
 
   if @weight < threshold {
@@ -193,12 +213,18 @@ pub fn Node.fold(edit self, threshold: Int) -> Int {
     freed += @children.size
     @children = []
     @count = @weight
+    @weight_floor = Int.max_value()
     prove every rect: Rect { is_no_tighter(self, old self, rect) } by {
       whole_families(old self, rect)
     }
   }
 
   freed
+}
+
+proof fn nothing_to_fold(node: Node, threshold: Int) {
+  require threshold <= node.weight_floor
+  claim is_folded(node, threshold)
 }
 
 // What callers are told about a node.
