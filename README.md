@@ -53,6 +53,7 @@ For every region, budget and stream of points, as long as memory doesn't run out
 - The counts in all cells add up exactly to the points accepted.
 - The node budget is never exceeded.
 - Every point in the region is accepted. One outside it is refused, and changes nothing.
+- A point is counted in the smallest cell that has it, and stays there until its family folds. No cell that's left after a fold gains or loses a guaranteed point by it.
 - A rectangle's true count lies within its bounds, and those are exactly the counts of the cells inside it and of the cells that overlap it.
 - `cells()` lists every cell, each before its quarters. A cell's guaranteed count is its own count plus those of the listed cells inside it, and at least that many points really landed in its `rect`.
 - A hot spot's guaranteed count meets the density, and at least that many points really landed in it. Every cell whose guaranteed count meets the density is listed, unless a cell inside it is. No two hot spots overlap, and they come densest first, by their densities as F64s.
@@ -68,4 +69,4 @@ A call panics if you give it a budget, `split_at`, density, raster size or `max_
 
 ## What's only tested
 - A raster's estimates. Apart from rounding, a raster of the region adds up to the total, each pixel is within its bounds, and a finer raster adds up to a coarser one. Those are tried on regions and views with sides up to 2^63, and on pixels that cut through units. On five streams of 5 million points, with 20,000 nodes, a 32 × 32 raster put under 0.1% of them in a wrong pixel.
-- That a point is counted in the smallest cell that has it, and stays there until its family folds. The proofs only limit how many points each cell holds. The map is compared with a slow, plain version, on regions of any size with budgets up to 300, and once with 1,500.
+- Which quarters get the extra unit of an odd side, and the order that quarters are listed in. The whole map is compared with a slow, plain version, on regions of any size with budgets up to 300, and once with 1,500.

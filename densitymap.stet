@@ -121,6 +121,15 @@ pub fn DensityMap.add(edit self, point: Point) fails OutsideRegion {
   claim @region() == (old self).region() and @node_budget == old @node_budget
   claim @split_at == old @split_at
 
+  // The point is counted in the smallest cell that had it, and no cell that's still there gains or
+  // loses any other.
+  spec leaf = leaf_at(old @root, point)
+  claim if succeeds {
+    every cell in all_cells(@root) {
+      cell.guaranteed == count_enclosed(old @root, cell.rect) + Int(encloses(cell.rect, leaf.rect))
+    }
+  }
+
   // The threshold never falls. It rises by one, and for just two reasons.
   spec before = old @split_threshold
   spec lacks_room = fills_leaf(old @root, point, before) and old @node_count + 4 > old @node_budget
@@ -141,7 +150,7 @@ pub fn DensityMap.add(edit self, point: Point) fails OutsideRegion {
           } else {
             has_split_cell(@root, rect, guaranteed)
               or guaranteed * @node_budget < @total()
-              or (lacks_room and guaranteed <= leaf_at(old @root, point).count + 1)
+              or (lacks_room and guaranteed <= leaf.count + 1)
           }
         }
       }
@@ -154,6 +163,7 @@ pub fn DensityMap.add(edit self, point: Point) fails OutsideRegion {
   @accepted = proof_only(@accepted + [point])
   outcome = @root.add(point, @split_threshold, has_room: @node_budget - @node_count >= 4)
   if outcome is :split { @node_count += 4 }
+  proof cell_proofs.guarantees_are_exact(@root)
 
   // The threshold keeps up with a node's fair share of the total, even while there's room.
   is_outgrown = i128(@split_threshold) * @node_budget < @root.weight

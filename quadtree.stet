@@ -60,6 +60,8 @@ pub spec fn fills_leaf(node: Node, point: Point, threshold: Int) -> Bool {
 
 // The smallest of a family's cells that has the point.
 pub spec fn leaf_at(node: Node, point: Point) -> Cell {
+  claim not result.is_split and result.rect.has(point) == node.tile.has(point)
+
   if node.children.is_empty() { return node.cell() }
   leaf_at(node.children[quadrant_of(node.tile, point)], point)
 }
@@ -131,7 +133,8 @@ pub fn Node.add(edit self, point: Point, threshold: Int, has_room: Bool) -> Outc
   }
 
   claim every rect: Rect {
-    count_enclosed(self, rect) <= count_enclosed(old self, rect) + Int(rect.has(point))
+    count_enclosed(self, rect)
+      == count_enclosed(old self, rect) + Int(encloses(rect, leaf_at(old self, point).rect))
   }
 
   claim every rect: Rect {
@@ -187,6 +190,12 @@ pub fn Node.fold(edit self, threshold: Int) -> Int {
       if has_split_cell(old self, rect, guaranteed) and guaranteed >= threshold {
         has_split_cell(self, rect, guaranteed)
       }
+    }
+  }
+
+  claim every cell in all_cells(self) {
+    any before in all_cells(old self) {
+      before.rect == cell.rect and before.guaranteed == cell.guaranteed
     }
   }
 
