@@ -27,13 +27,14 @@ test "a small budget is used as far as it goes, and every point is accepted" {
     most = max(most, map.node_count)
   }
 
-  expect most == nodes and map.total() == 500
+  expect most == nodes and map.node_count == nodes and map.total() == 500
 }
 
 test "a point outside the region is refused" {
   var map = DensityMap(Rect(-4, -4, 4, 4), node_budget: 9)
   point = each(Point(4, 0), Point(0, 4), Point(-5, 0), Point(0, Int.min_value()))
   expect map.add(point) fails OutsideRegion { .. }
+  map.add(point) catch refusal { expect refusal.point == point }
   expect map.total() == 0
 }
 
