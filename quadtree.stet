@@ -103,8 +103,6 @@ pub proof fn nodes_need_points(node: Node, threshold: Int, side: Int) {
     sum_of_four(node.children, child => family_size(child))
     sum_of_four(node.children, child => child.weight)
     prove levels(side) == levels(half) + 1
-    prove node.weight == node.count + a.weight + b.weight + c.weight + d.weight
-    prove node.weight >= threshold
 
     // The quarters' weights pay for the nodes below them, and this family's for the four quarters.
     prove (family_size(node) - 5) * threshold <= 4 * (levels(half) - 1) * (node.weight - node.count)
