@@ -32,7 +32,7 @@ Coordinates are Ints, in a unit that you choose. For degrees or meters, scale an
 | `DensityMap(region, node_budget, split_at: 16)` | Makes an empty map. It fails if the region is empty, or a side's length doesn't fit in an Int. |
 | `add(point)` | Counts a point. It fails if the point is outside the region. |
 | `bounds(rect)` | Returns the `lower` and `upper` count of any rectangle. |
-| `hot_spots(density)` | Lists the cells that certainly have `points` for each `per_area` square units, densest first. Of nested ones, it gives only the smallest. |
+| `hot_spots(density)` | Lists the cells that certainly have `points` for each `per_area` square units, densest first. Of nested ones, it gives only the smallest, which may hold few of the larger one's points. |
 | `raster(view, columns, rows, max_pixels: 1 << 28)` | Estimates the count in each pixel of a view, which needn't be the region. It fails if the view is empty, or there are more pixels than `max_pixels` or 2^48, which is all that a list can hold. |
 | `cells()` | Lists every cell, with its `rect`, its own `count`, its `guaranteed` count and `is_split`. |
 | `total()`, `region()`, `node_count`, `node_budget`, `split_threshold` | Say how the map stands. |
@@ -40,13 +40,13 @@ Coordinates are Ints, in a unit that you choose. For degrees or meters, scale an
 ## How it works
 A point is counted in the smallest cell that has it. When a cell's count reaches the *split threshold*, it splits into four, unless it's a single unit. It keeps that count, since nobody knows which quarters those points were in. A cell's *guaranteed count* is its own plus those of all the cells inside it.
 
-The threshold starts at `split_at`. It rises by one whenever a cell needs to split and the budget has no room, or the total passes the threshold times the budget. Each family of cells that has fewer points than the new threshold then folds back into one cell. Those are the lightest that are split.
+The threshold starts at `split_at`. It rises by one whenever a cell needs to split and the budget has no room, or the total passes the threshold times the budget. Each family of cells that has fewer points than the new threshold then folds back into one cell. Those are the lightest that are split. Refining one place down to a unit takes four nodes for each halving of the region, so 40 for a side of 1024. If the budget can't do that for every crowd, those with fewer points stay in larger cells.
 
 A rectangle's lower count comes from the cells wholly inside it, and its upper count adds the cells that its edge cuts. Each of those holds at most the threshold, so raise the budget for tighter bounds. A raster shares a parent's points among its quarters as the later points fell, and spreads them evenly over a cell that isn't split. The map never forgets, so make a new one for each period that you want to see alone.
 
 A node takes about 80 bytes. In a region of 2^20 × 2^20, adding a point took 80 to 160 ns with a budget of 20,000 nodes, and about 1 µs with a million. Deep trees cost more: 100 busy units in a region of 2^62 × 2^62 took 900 ns with 20,000 nodes.
 
-A raster takes 8 bytes for each pixel, and while it's drawn, 16 for each column and row. The default `max_pixels` allows 16,384 × 16,384, which is 2 GiB. A raster that's within `max_pixels` but doesn't fit in memory stops your program, so lower it on a small machine, or if the size comes from outside.
+A raster takes 8 bytes for each pixel, and while it's drawn, 16 for each column and row. The default `max_pixels` allows 16,384 × 16,384, which is 2 GiB, or as many pixels in one row, which takes 6 GiB to draw. A raster that's within `max_pixels` but doesn't fit in memory stops your program, so lower it on a small machine, or if the size comes from outside.
 
 ## What's proved
 For every region, budget and stream of points, as long as memory doesn't run out:
