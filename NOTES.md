@@ -1,14 +1,10 @@
 # Notes
 
 ## Open questions about the spec
-- **What is a coordinate?** The spec doesn't say. Here it's an Int, so that no rounding can put a point on the wrong side of an edge. Callers scale degrees or meters to the unit that they need.
-- **Must the region be a square?** Screens and maps seldom are, so any rectangle is accepted. Cells have the region's shape, to within one unit.
-- **What is the density threshold?** It's taken to be points per area, given with each query, and not a share of the total.
-- **Which of several nested dense cells is the hot spot?** The smallest, since one busy point can make a huge cell dense on average. But at a low density, a stray point can then hide a crowd. In a 32 × 32 map, at 1 point per 256 units, 16 points at (31, 0) make the region hot. After one more at (0, 31), only that point's quarter is listed. The alternative is to list every dense cell, and let them overlap.
-- **Which crowds get the detail when the budget can't refine them all?** Those with the most points so far, however small their lead. So of equally busy places, some may be refined to one unit while others stay in large cells. With 1,000 nodes for 50 places that take turns at 1,000 points each, a raster put about 30% in wrong pixels. The alternative is to favor splitting large cells, which would change rules 6 and 9.
-- **How large may a raster be?** The spec gives no limit, but one that doesn't fit in memory would stop the caller's program. So more than 2^28 pixels are refused, unless the caller passes another `max_pixels`. That many take 2 GiB, but 6 GiB while they're drawn as a single row or column. The alternatives are a lower default, or a limit in bytes.
+- **How large a total may saved bytes claim?** The ticket limits only a merge, to 10^18, and adding can take a map past that. But a forged total near 2^63 would make a later `add` overflow and stop the caller's program, against rule 5. So loading refuses a total over 2^62. A real map would need over 3 × 10^18 calls of `add` to get there. The alternative is to load any total that fits in an Int, and have `add` refuse a point that doesn't.
 
 ## Rules that must always hold
+These hold after any mix of adding, merging, saving and loading.
 1. No point is lost or counted twice: the counts in all cells add up exactly to the points accepted.
 2. The map never has more nodes than its budget.
 3. The true count of any rectangle lies within the bounds that I'm given for it.
@@ -16,13 +12,31 @@
 5. Every point in the region is accepted, however full the map is. One outside it is refused, and changes nothing.
 6. Detail follows the crowd: however full the budget, no family stays split while a cell with more points waits to split.
 7. A raster of the whole region adds up to the points accepted, apart from rounding.
-8. Detail isn't given up without need: the split threshold rises only when a split has no room, or the total passes the threshold times the budget.
-9. Only light families fold: never where the new point landed, and only with under a node's fair share of the total, or no more points than a cell that needs the room.
+8. Detail isn't given up without need: the split threshold rises only when a split has no room, or the total passes the threshold times the budget. A point raises it by at most one, and a merge by the least that will do.
+9. Only light families fold: never where the new point landed, and only with under a node's fair share of the total, or no more points than a cell that needs the room. A merge also folds the other map's families that are under the receiver's threshold.
+10. A merge gives up no more detail than the receiver's budget and threshold call for. Each cell's guaranteed count is the sum of the two maps' lower counts for it, and a cell larger than one unit is split just when that reaches the threshold.
+11. A merge never changes the other map, or the receiver's budget and starting threshold. It's refused, and changes nothing, if the regions differ, or else if the total would pass 10^18.
+12. Only a merge can leave a cell larger than one unit holding more than the threshold itself, and that cell is split.
+13. A saved map loads as the same map, with the same answers now and after any further points or merges.
+14. Maps with the same region, budget, thresholds and cells give the same bytes on every machine: at most 128, plus 12 for each node.
+15. No bytes can make loading stop the caller's program. It refuses those that aren't a saved map, have an unknown version, are cut short, go on after the end, have any one byte changed, or describe a map that breaks these rules.
+16. A merge's time depends on the nodes, and not on the total or the threshold's rise. Loading takes time and memory in proportion to the bytes, whatever sizes they claim.
 
 ## Other rules
+The owner has decided these:
+- Coordinates are whole numbers.
+- The region may be any rectangle. Cells have its shape, to within one unit.
+- A density is points per area, and is given with each query.
+- Of nested dense cells, the smallest is the hot spot, though at a low density a stray point can then hide a small crowd.
+- When the budget can't refine every crowd, the heaviest get the detail, however small their lead.
+- A raster of more than 2^28 pixels is refused, unless the caller passes another `max_pixels`.
+
+These are the package's own choices:
 - A side of odd length gives its extra unit to the quarters with the larger coordinate.
 - A cell that's one unit wide or high still splits into four. Two of those are empty: they count against the budget and are listed, but are never hot spots. So a region that's one unit high gets the use of half its budget.
 - Families that tie for lightest all fold together, each by one level, though a split needs the room of only one.
 - A split takes four nodes, so a budget under 5 leaves the region as one cell.
 - Hot spots are ordered by a rounded density, so two that agree to about 15 digits may come in either order.
 - A raster's first row and column are at the view's lowest y and x.
+- A map that adding has taken past 10^18 points still saves and loads, but every merge with it is refused, even of an empty map.
+- Loading judges a map as it stands. It doesn't ask whether some stream could have led there.
