@@ -37,6 +37,8 @@ Coordinates are Ints, in a unit that you choose. For degrees or meters, scale an
 | `cells()` | Lists every cell, with its `rect`, its own `count`, its `guaranteed` count and `is_split`. |
 | `total()`, `region()`, `node_count`, `node_budget`, `split_threshold` | Say how the map stands. |
 
+**At a low density, a stray point can hide a small crowd from `hot_spots`,** since only the smallest dense cell is listed. In a 32 × 32 map, at 1 point per 256 units, 16 points at (31, 0) make the region hot. After one more at (0, 31), only that point's quarter is listed.
+
 ## How it works
 A point is counted in the smallest cell that has it. When a cell's count reaches the *split threshold*, it splits into four, unless it's a single unit. It keeps that count, since nobody knows which quarters those points were in. A cell's *guaranteed count* is its own plus those of all the cells inside it.
 

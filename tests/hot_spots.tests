@@ -16,6 +16,15 @@ test "a split cell is the hot spot until one of its quarters is" {
   expect map.hot_spots(Density { points: 1 }).map(spot => spot.rect) == [Rect(2, 0, 4, 2)]
 }
 
+test "at a low density, a stray point hides a small crowd, as the README warns" {
+  low = Density { points: 1, per_area: 256 }
+  var map = DensityMap(Rect(0, 0, 32, 32), node_budget: 100)
+  for _ in 0..16 { map.add(Point(31, 0)) }
+  expect map.hot_spots(low).map(spot => spot.rect) == [Rect(0, 0, 32, 32)]
+  map.add(Point(0, 31))
+  expect map.hot_spots(low).map(spot => spot.rect) == [Rect(0, 16, 16, 32)]
+}
+
 test "densities are compared exactly, however large the numbers" {
   most = Int.max_value()
   var strip = DensityMap(Rect(0, 0, most, 1), 9), square = DensityMap(Rect(0, 0, most, most), 9)
