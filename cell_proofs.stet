@@ -2,8 +2,8 @@
 
 import ./geometry { Rect, encloses }
 import ./quadtree {
-  Cell, Node, all_cells, count_enclosed, count_listed, follows_threshold, is_folded, is_refined,
-  whole_families,
+  Cell, Node, all_cells, count_enclosed, count_listed, follows_threshold, is_capped, is_folded,
+  is_refined, whole_families,
 }
 
 // Whether a cell's guaranteed count is just what the family has wholly inside it.
@@ -58,5 +58,19 @@ pub proof fn splits_follow_threshold(node: Node, threshold: Int) {
     every cell in all_cells(child) { follows_threshold(cell, threshold) }
   } by {
     splits_follow_threshold(child, threshold)
+  }
+}
+
+pub proof fn split_cells_are_capped(node: Node, threshold: Int) {
+  claim if is_capped(node, threshold) {
+    every cell in all_cells(node) { not cell.is_split or cell.count <= threshold }
+  }
+
+  prove every child in node.children {
+    if is_capped(child, threshold) {
+      every cell in all_cells(child) { not cell.is_split or cell.count <= threshold }
+    }
+  } by {
+    split_cells_are_capped(child, threshold)
   }
 }

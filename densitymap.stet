@@ -12,7 +12,7 @@ import ./geometry { encloses, is_measurable, levels, longer_side }
 import ./hot_spots { meets }
 import ./quadtree {
   Node, all_cells, count_enclosed, count_listed, count_overlapped, family_size, fills_leaf,
-  follows_threshold, has_split_cell, is_folded, is_refined, leaf_at,
+  follows_threshold, has_split_cell, is_capped, is_folded, is_refined, leaf_at,
 }
 import ./raster
 
@@ -43,6 +43,7 @@ pub type DensityMap {
   claim @node_count == family_size(@root)
   claim @node_count <= @node_budget
   claim is_refined(@root, @split_threshold) and is_folded(@root, @split_threshold)
+  claim is_capped(@root, @split_threshold)
   claim @root.weight == @accepted.size
   claim @split_threshold >= @split_at
   // Detail is only given up when there are enough points to call for it.
@@ -171,6 +172,7 @@ pub fn DensityMap.add(edit self, point: Point) fails OutsideRegion {
     higher = raised(@split_threshold)
     proof quadtree.nodes_need_points(@root, @split_threshold, longer_side(@root.tile))
     proof quadtree.stays_refined(@root, @split_threshold + Int(outcome is :needs_room), higher)
+    proof quadtree.stays_capped(@root, @split_threshold, higher)
     @split_threshold = higher
     @node_count -= @root.fold(higher)
   }
@@ -199,10 +201,15 @@ pub fn DensityMap.cells(self) -> List<Cell> {
   }
 
   claim every cell in result { follows_threshold(cell, @split_threshold) }
+  claim every cell in result {
+    longer_side(cell.rect) <= 1 or cell.count <= @split_threshold
+  }
+
   claim result == all_cells(@root)
 
   proof cell_proofs.guarantees_are_exact(@root)
   proof cell_proofs.splits_follow_threshold(@root, @split_threshold)
+  proof cell_proofs.split_cells_are_capped(@root, @split_threshold)
   prove every rect: Rect {
     count_listed(all_cells(@root), rect) == count_enclosed(@root, rect)
   } by {

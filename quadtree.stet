@@ -34,12 +34,16 @@ pub spec fn family_size(node: Node) -> Int {
   1 + node.children.sum(child => family_size(child))
 }
 
-// Whether every node that can split has stopped counting by the threshold, and split if it got
-// there.
+// Whether every leaf that can split has less than the threshold.
 pub spec fn is_refined(node: Node, threshold: Int) -> Bool {
-  most = if node.children.is_empty() { threshold - 1 } else { threshold }
-  (node.count <= most or not is_divisible(node.tile))
+  (node.count < threshold or not node.children.is_empty() or not is_divisible(node.tile))
     and every child in node.children { is_refined(child, threshold) }
+}
+
+// Whether no split node holds more than the threshold itself.
+pub spec fn is_capped(node: Node, threshold: Int) -> Bool {
+  (node.count <= threshold or node.children.is_empty())
+    and every child in node.children { is_capped(child, threshold) }
 }
 
 // Whether every family that weighs less than the threshold is a single leaf.
@@ -87,6 +91,10 @@ pub proof fn stays_refined(node: Node, threshold: Int, higher: Int) {
   claim if is_refined(node, threshold) and threshold <= higher { is_refined(node, higher) }
 }
 
+pub proof fn stays_capped(node: Node, threshold: Int, higher: Int) {
+  claim if is_capped(node, threshold) and threshold <= higher { is_capped(node, higher) }
+}
+
 // It takes many points to keep many nodes. Each split node has at least the threshold in its
 // family, and a point is in only one family on each level.
 pub proof fn nodes_need_points(node: Node, threshold: Int, side: Int) {
@@ -128,6 +136,10 @@ pub fn Node.add(edit self, point: Point, threshold: Int, has_room: Bool) -> Outc
   claim if is_folded(old self, threshold) { is_folded(self, threshold) }
   claim if is_refined(old self, threshold) {
     is_refined(self, threshold + Int(result is :needs_room))
+  }
+
+  claim if is_refined(old self, threshold) and is_capped(old self, threshold) {
+    is_capped(self, threshold)
   }
 
   claim every rect: Rect {
@@ -181,6 +193,7 @@ pub fn Node.fold(edit self, threshold: Int) -> Int {
   claim result >= 0 and family_size(self) == family_size(old self) - result
   claim is_folded(self, threshold)
   claim if is_refined(old self, threshold) { is_refined(self, threshold) }
+  claim if is_capped(old self, threshold) { is_capped(self, threshold) }
   claim terminates
   claim every rect: Rect { is_no_tighter(self, old self, rect) }
   claim every rect: Rect {
@@ -259,10 +272,10 @@ pub spec fn count_listed(cells: [Cell], rect: Rect) -> Int {
 }
 
 // A cell of one unit is never split. Any other is split just when its guaranteed count has reached
-// the threshold, and holds no more than that itself.
+// the threshold.
 pub spec fn follows_threshold(cell: Cell, threshold: Int) -> Bool {
   if longer_side(cell.rect) <= 1 { return not cell.is_split }
-  cell.is_split == (cell.guaranteed >= threshold) and cell.count <= threshold
+  cell.is_split == (cell.guaranteed >= threshold)
 }
 
 pub fn Node.list_cells(self, edit cells: List<Cell>) {
