@@ -10,6 +10,7 @@ must only panic explicitly
 import ./cell_proofs
 import ./geometry { encloses, is_measurable, levels, longer_side }
 import ./hot_spots { meets }
+import ./merging
 import ./quadtree {
   Node, all_cells, count_enclosed, count_listed, count_overlapped, family_size, fills_leaf,
   follows_threshold, has_split_cell, is_capped, is_folded, is_refined, leaf_at,
@@ -39,11 +40,13 @@ pub type DensityMap {
   pub readonly split_at: ProofOnly<Int>,
   // Every point that was accepted. Only claims can read this, and it's never stored.
   pub readonly accepted: ProofOnly<List<Point>> = proof_only([]),
+  // Whether it has taken in another map. Only claims can read this.
+  pub readonly is_merged: ProofOnly<Bool> = proof_only(false),
 }
   claim @node_count == family_size(@root)
   claim @node_count <= @node_budget
   claim is_refined(@root, @split_threshold) and is_folded(@root, @split_threshold)
-  claim is_capped(@root, @split_threshold)
+  claim @is_merged or is_capped(@root, @split_threshold)
   claim @root.weight == @accepted.size
   claim @split_threshold >= @split_at
   // Detail is only given up when there are enough points to call for it.
@@ -120,7 +123,7 @@ pub fn DensityMap.add(edit self, point: Point) fails OutsideRegion {
   claim succeeds == (true_count([point], @region()) == 1)
   claim if succeeds { @accepted == old @accepted + [point] } else { identical(self, old self) }
   claim @region() == (old self).region() and @node_budget == old @node_budget
-  claim @split_at == old @split_at
+  claim @split_at == old @split_at and @is_merged == old @is_merged
 
   // The point is counted in the smallest cell that had it, and no cell that's still there gains or
   // loses any other.
@@ -185,6 +188,32 @@ fn raised(threshold: Positive) -> Positive {
     else panic("no stream has the 9 * 10^18 points that it takes to get here")
 }
 
+pub const max_merged_total = 1_000_000_000_000_000_000
+
+pub type BadMerge = different_regions | too_many_points
+
+BadMerge is Shown {
+  fn text(self) -> Text {
+    match self {
+      :different_regions => "the maps' regions differ"
+      :too_many_points => "the merged map would have more than 10^18 points"
+    }
+  }
+}
+
+// Takes in the points of another map of the same region. This map keeps its own budget, and raises
+// its threshold only as far as it must. A merge that's refused changes nothing.
+pub fn DensityMap.merge(edit self, other: DensityMap) fails BadMerge {
+  if @region() != other.region() { fail :different_regions }
+  if other.total() > max_merged_total - @total() { fail :too_many_points }
+
+  @split_threshold = merging.least_threshold(@root, other.root, @split_threshold, @node_budget)
+  @root = merging.merged(@root, other.root, @split_threshold)
+  @node_count = @root.size()
+  @accepted = proof_only(@accepted + other.accepted)
+  @is_merged = proof_only(true)
+}
+
 // Lists every cell, each before its quarters. A cell that's one unit wide or high splits into two
 // halves and two empty cells.
 pub fn DensityMap.cells(self) -> List<Cell> {
@@ -202,7 +231,7 @@ pub fn DensityMap.cells(self) -> List<Cell> {
 
   claim every cell in result { follows_threshold(cell, @split_threshold) }
   claim every cell in result {
-    longer_side(cell.rect) <= 1 or cell.count <= @split_threshold
+    longer_side(cell.rect) <= 1 or cell.count <= @split_threshold or (@is_merged and cell.is_split)
   }
 
   claim result == all_cells(@root)

@@ -126,6 +126,35 @@ proof fn sum_of_four(nodes: [Node], amount: fn(Node) -> Int) {
 
 pub fn Node.new(tile: Tile) -> Node { Node { tile } }
 
+pub fn Node.leaf(tile: Tile, count: Int) -> Node {
+  proved require count >= 0, count == 0 or not tile.is_empty()
+
+  Node { tile, count, weight: count }
+}
+
+// The node itself holds whatever of the weight its children don't.
+pub fn Node.split(tile: Tile, weight: Int, take children: List<Node>) -> Node {
+  proved require is_divisible(tile), not tile.is_empty(), children.size == 4
+  proved require every quadrant, child in children { child.tile == quarter(tile, quadrant) }
+  proved require children.sum(child => child.weight) <= weight
+
+  var count = weight, weight_floor = weight
+  for child in children {
+    count -= child.weight
+    weight_floor = min(weight_floor, child.weight_floor)
+  }
+
+  Node { tile, count, weight, children, weight_floor }
+}
+
+pub fn Node.size(self) -> Int {
+  proved require family_size(self) <= Int.max_value()
+
+  var size = 1
+  for child in @children { size += child.size() }
+  size
+}
+
 // Counts a point in the leaf that has it, which splits if its count has reached the threshold.
 pub fn Node.add(edit self, point: Point, threshold: Int, has_room: Bool) -> Outcome {
   proved require @tile.has(point), threshold >= 1
@@ -181,7 +210,7 @@ pub fn Node.add(edit self, point: Point, threshold: Int, has_room: Bool) -> Outc
   :split
 }
 
-fn empty_quarters(tile: Tile) -> List<Node> {
+pub fn empty_quarters(tile: Tile) -> List<Node> {
   [Node(quarter(tile, 0)), Node(quarter(tile, 1)), Node(quarter(tile, 2)), Node(quarter(tile, 3))]
 }
 

@@ -86,3 +86,24 @@ pub fn seven_in_one_place() -> DensityMap {
   for _ in 0..7 { map.add(Point(1, 1)) }
   map
 }
+
+pub fn small_map(points: [Point], budget: Int = 100) -> DensityMap {
+  map_of(Rect(0, 0, 4, 4), budget, 2, points)
+}
+
+pub fn five_in_first_corner(budget: Int = 100) -> DensityMap {
+  small_map(List.filled(5, Point(0, 0)), budget)
+}
+
+pub fn four_in_last_corner() -> DensityMap { small_map(List.filled(4, Point(3, 3))) }
+
+pub fn doubled(take map: DensityMap, times: Int) -> DensityMap {
+  for _ in 0..times { map.merge(map) }
+  map
+}
+
+pub fn expect_same(a: DensityMap, b: DensityMap) {
+  expect a.cells() == b.cells()
+  expect (a.region(), a.total(), a.node_count, a.node_budget, a.split_threshold)
+    == (b.region(), b.total(), b.node_count, b.node_budget, b.split_threshold)
+}
