@@ -1,5 +1,5 @@
 import densitymap { Bounds, DensityMap, Point, Rect }
-import ./streams { Coordinate, Stream, is_in, seven_in_one_place }
+import ./streams { Coordinate, History, Stream, is_in, seven_in_one_place }
 
 test "the true count is within the bounds, after each point" (
   stream: Stream,
@@ -13,6 +13,32 @@ test "the true count is within the bounds, after each point" (
     if is_in(point, rect) { inside += 1 }
     bounds = map.bounds(rect)
     expect bounds.lower <= inside <= bounds.upper
+  }
+}
+
+test "the true count is within the bounds, whatever is done to the maps" (
+  history: History,
+  xs: [Coordinate; 2],
+  ys: [Coordinate; 2],
+) {
+  rect = Rect(min(xs[0], xs[1]), min(ys[0], ys[1]), max(xs[0], xs[1]), max(ys[0], ys[1]))
+  var maps = history.empty_maps(), accepted = List.filled(maps.size, List<Point>())
+  for (at, step) in history.steps {
+    match step {
+      :add(burst) => for point in history.points(burst) {
+        maps[at].add(point)
+        accepted[at].push(point)
+      }
+      :take_in(other) => {
+        maps[at].merge(maps[other])
+        accepted[at] = accepted[at] + accepted[other]
+      }
+    }
+
+    (bounds, cells) = (maps[at].bounds(rect), maps[at].cells())
+    expect bounds.lower <= accepted[at].count(point => is_in(point, rect)) <= bounds.upper
+    expect cells.sum(cell => cell.count) == accepted[at].size
+    expect cells.size <= history.settings[at].0
   }
 }
 

@@ -1,7 +1,7 @@
 // Compares the map with a slow version that has no tree, and no running totals.
 
-import densitymap { Cell, Point, Rect }
-import ./streams { Stream, WideStream, area, is_in, map_of }
+import densitymap { Cell, DensityMap, Point, Rect }
+import ./streams { Few, History, Side, Stream, WideStream, area, is_in, map_of }
 
 // A path has a letter for each quarter on the way down, so a family's paths share a prefix.
 data PlainCell { path: Text, rect: Rect, count: Int = 0 }
@@ -49,6 +49,39 @@ fn PlainMap.coarsen(edit self) {
   @cells = kept
 }
 
+fn PlainMap.lower(self, rect: Rect) -> Int {
+  @cells.sum(cell => {
+    Rect { x0, y0, x1, y1 } = cell.rect
+    if x0 >= rect.x0 and y0 >= rect.y0 and x1 <= rect.x1 and y1 <= rect.y1 { cell.count } else { 0 }
+  })
+}
+
+// Tries each threshold in turn, and builds the cells afresh for it.
+fn PlainMap.merged_with(self, other: PlainMap) -> PlainMap {
+  both = PlainMap { ..self, cells: @cells + other.cells }
+  region = @cells[0].rect
+  total = both.lower(region)
+  var threshold = @threshold
+  while total > threshold * @budget { threshold += 1 }
+  loop {
+    var cells: List<PlainCell> = [PlainCell { path: "", rect: region, count: total }], at = 0
+    while at < cells.size and cells.size <= @budget {
+      if cells[at].count >= threshold and area(cells[at].rect) > 1 {
+        for quarter in quarters(cells[at]) {
+          count = both.lower(quarter.rect)
+          cells[at].count -= count
+          cells.push(PlainCell { ..quarter, count })
+        }
+      }
+
+      at += 1
+    }
+
+    if cells.size <= @budget { return PlainMap { cells, budget: @budget, threshold } }
+    threshold += 1
+  }
+}
+
 fn PlainMap.listing(self) -> List<Cell> {
   @cells.sorted_by(cell => cell.path).map(cell => Cell {
     rect: cell.rect,
@@ -58,7 +91,7 @@ fn PlainMap.listing(self) -> List<Cell> {
   })
 }
 
-fn expect_same_as_plain(region: Rect, budget: Int, split_at: Int, points: [Point]) {
+fn plain_of(region: Rect, budget: Int, split_at: Int, points: [Point]) -> PlainMap {
   var plain = PlainMap {
     cells: [PlainCell { path: "", rect: region }],
     budget,
@@ -66,9 +99,19 @@ fn expect_same_as_plain(region: Rect, budget: Int, split_at: Int, points: [Point
   }
 
   for point in points { plain.add(point) }
-  map = map_of(region, budget, split_at, points)
+  plain
+}
+
+fn expect_agreement(map: DensityMap, plain: PlainMap) {
   expect map.cells() == plain.listing()
   expect map.split_threshold == plain.threshold
+}
+
+fn expect_same_as_plain(region: Rect, budget: Int, split_at: Int, points: [Point]) {
+  expect_agreement(
+    map_of(region, budget, split_at, points),
+    plain_of(region, budget, split_at, points),
+  )
 }
 
 test "the cells are those of the plain version" (stream: Stream) {
@@ -99,4 +142,40 @@ test "after each point, no crowded cell is left whole and no light family is lef
       cell => cell.is_split == (cell.guaranteed >= map.split_threshold and area(cell.rect) > 1)
     )
   }
+}
+
+test "the cells are those of the plain version, after any mix of adding and merging" (
+  history: History,
+) {
+  var maps = history.empty_maps()
+  var plains =
+    history.settings.map(((budget, split_at)) => plain_of(history.region(), budget, split_at, []))
+  for (at, step) in history.steps {
+    match step {
+      :add(burst) => for point in history.points(burst) {
+        maps[at].add(point)
+        plains[at].add(point)
+      }
+      :take_in(other) => {
+        maps[at].merge(maps[other])
+        plains[at] = plains[at].merged_with(plains[other])
+      }
+    }
+
+    expect_agreement(maps[at], plains[at])
+  }
+}
+
+test "the cells are those of the plain version, after a merge in a region of any size" (
+  stream: WideStream,
+  budget: Few,
+  split_at: Side,
+) {
+  set_time_limit(120s)
+  (region, points) = (stream.region(), stream.points())
+  (early, late) = (points[..points.size / 2], points[points.size / 2..])
+  var map = map_of(region, budget, split_at, early)
+  map.merge(map_of(region, stream.budget, stream.split_at, late))
+  plain = plain_of(region, budget, split_at, early)
+  expect_agreement(map, plain.merged_with(plain_of(region, stream.budget, stream.split_at, late)))
 }

@@ -1,6 +1,6 @@
 import densitymap { BadRaster, DensityMap, Point, Rect }
 import random
-import ./streams { Coordinate, Side, Stream, WideStream, seven_in_one_place }
+import ./streams { Coordinate, Side, Stream, WideStream, doubled, seven_in_one_place }
 
 const rounding = 1e-9
 
@@ -35,6 +35,22 @@ test "each pixel's estimate is within its bounds" (stream: Stream, x: Coordinate
       expect F64(bounds.lower) - rounding <= raster.at(column, row) <= F64(bounds.upper) + rounding
     }
   }
+}
+
+test "a merged map's raster adds up to the total, with each pixel within its bounds" (
+  stream: Stream,
+) {
+  map = doubled(stream.full_map(), 2)
+  raster = map.raster(map.region(), stream.width, stream.height)
+  var sum = 0.0
+  for at, count in raster.counts {
+    (x, y) = (map.region().x0 + at % stream.width, map.region().y0 + at / stream.width)
+    bounds = map.bounds(Rect(x, y, x + 1, y + 1))
+    expect F64(bounds.lower) - rounding <= count <= F64(bounds.upper) + rounding
+    sum += count
+  }
+
+  expect (sum - F64(map.total())).abs() <= rounding
 }
 
 test "a raster of a region of any size adds up to the total" (

@@ -8,21 +8,38 @@ pub type Coordinate = Int where -4 <= it <= 14
 pub type Side = Int where 1 <= it <= 17
 pub type Few = Int where 1 <= it <= 60
 
-// Some points in one place, which `Stream.points` wraps into the region.
+// Some points in one place, which `Burst.points` wraps into the region.
 pub data Burst { x: u8, y: u8, size: Few }
 pub data Stream { width: Side, height: Side, budget: Few, split_at: Side, bursts: List<Burst> }
 
 pub fn Stream.region(self) -> Rect { Rect(-3, -2, @width - 3, @height - 2) }
 
 pub fn Stream.points(self) -> List<Point> {
-  @bursts.flat_map(
-    burst => List.filled(burst.size, Point(Int(burst.x) % @width - 3, Int(burst.y) % @height - 2))
-  )
+  @bursts.flat_map(burst => burst.points(@width, @height))
+}
+
+fn Burst.points(self, width: Side, height: Side) -> List<Point> {
+  List.filled(@size, Point(Int(@x) % width - 3, Int(@y) % height - 2))
 }
 
 pub fn Stream.empty_map(self) -> DensityMap { DensityMap(@region(), @budget, @split_at) }
 
 pub fn Stream.full_map(self) -> DensityMap { map_of(@region(), @budget, @split_at, @points()) }
+
+type Which = Int where 0 <= it < 3
+pub type Step = add(Burst) | take_in(Which)
+type Steps = List<(Which, Step)> where it.size <= 16
+
+// What's done to three maps of one region, each of which has its own budget and starting threshold.
+pub data History { width: Side, height: Side, settings: [(Few, Side); 3], steps: Steps }
+
+pub fn History.region(self) -> Rect { Rect(-3, -2, @width - 3, @height - 2) }
+
+pub fn History.points(self, burst: Burst) -> List<Point> { burst.points(@width, @height) }
+
+pub fn History.empty_maps(self) -> List<DensityMap> {
+  @settings.map(((budget, split_at)) => DensityMap(@region(), budget, split_at))
+}
 
 type Bits = Int where 0 <= it <= 63
 type Budget = Int where 1 <= it <= 300
