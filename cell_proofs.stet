@@ -26,7 +26,7 @@ pub proof fn guarantees_are_exact(node: Node) {
 }
 
 // A rectangle inside one quarter gets nothing from the others, and doesn't enclose their parent.
-proof fn inside_one_quarter(node: Node, at: Int, rect: Rect) {
+pub proof fn inside_one_quarter(node: Node, at: Int, rect: Rect) {
   require 0 <= at < node.children.size, encloses(node.children[at].tile, rect)
   claim count_enclosed(node, rect) == count_enclosed(node.children[at], rect)
 

@@ -10,6 +10,7 @@ must only panic explicitly
 import ./cell_proofs
 import ./geometry { encloses, is_measurable, levels, longer_side }
 import ./hot_spots { meets }
+import ./merge_proofs { cells_called_for }
 import ./merging
 import ./quadtree {
   Node, all_cells, count_enclosed, count_listed, count_overlapped, family_size, fills_leaf,
@@ -49,6 +50,7 @@ pub type DensityMap {
   claim @is_merged or is_capped(@root, @split_threshold)
   claim @root.weight == @accepted.size
   claim @split_threshold >= @split_at
+  claim @root.weight <= @split_threshold * @node_budget
   // Detail is only given up when there are enough points to call for it.
   claim @split_threshold == @split_at
     or is_within_ceiling(@split_threshold, @root.tile, @accepted.size, @node_budget)
@@ -204,11 +206,59 @@ BadMerge is Shown {
 // Takes in the points of another map of the same region. This map keeps its own budget, and raises
 // its threshold only as far as it must. A merge that's refused changes nothing.
 pub fn DensityMap.merge(edit self, other: DensityMap) fails BadMerge {
+  claim if (old self).region() != other.region() {
+    fails :different_regions
+  } else if (old @accepted).size + other.accepted.size > 10.power(18) {
+    fails :too_many_points
+  } else {
+    succeeds
+  }
+
+  claim if succeeds {
+    @accepted == old @accepted + other.accepted
+  } else {
+    identical(self, old self)
+  }
+
+  claim @region() == (old self).region() and @node_budget == old @node_budget
+  claim @split_at == old @split_at
+  claim if succeeds {
+    every cell in all_cells(@root) {
+      cell.guaranteed
+        == count_enclosed(old @root, cell.rect) + count_enclosed(other.root, cell.rect)
+    }
+  }
+
+  // No lower threshold would have done.
+  claim @split_threshold >= old @split_threshold
+  claim if succeeds {
+    @node_count == cells_called_for(old @root, other.root, @root.tile, @split_threshold)
+  }
+
+  claim every lower in (old @split_threshold)..@split_threshold {
+    cells_called_for(old @root, other.root, @root.tile, lower) > @node_budget
+      or @total() > lower * @node_budget
+  }
+
   if @region() != other.region() { fail :different_regions }
   if other.total() > max_merged_total - @total() { fail :too_many_points }
 
-  @split_threshold = merging.least_threshold(@root, other.root, @split_threshold, @node_budget)
-  @root = merging.merged(@root, other.root, @split_threshold)
+  threshold = merging.least_threshold(@root, other.root, @split_threshold, @node_budget)
+  prove every tried: Int {
+    merge_proofs.merged_size(@root, other.root, tried)
+      == cells_called_for(@root, other.root, @root.tile, tried)
+  } by {
+    merge_proofs.size_is_called_for(@root, other.root, tried)
+  }
+
+  prove if threshold > @split_threshold {
+    is_within_ceiling(threshold, @root.tile, @total() + other.total(), @node_budget)
+  } by {
+    merge_proofs.merged_nodes_need_points(@root, other.root, threshold - 1, longer_side(@root.tile))
+  }
+
+  @split_threshold = threshold
+  @root = merging.merged(@root, other.root, threshold)
   @node_count = @root.size()
   @accepted = proof_only(@accepted + other.accepted)
   @is_merged = proof_only(true)

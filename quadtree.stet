@@ -118,7 +118,7 @@ pub proof fn nodes_need_points(node: Node, threshold: Int, side: Int) {
   }
 }
 
-proof fn sum_of_four(nodes: [Node], amount: fn(Node) -> Int) {
+pub proof fn sum_of_four(nodes: [Node], amount: fn(Node) -> Int) {
   require nodes.size == 4
   claim nodes.sum(amount)
     == amount(nodes[0]) + amount(nodes[1]) + amount(nodes[2]) + amount(nodes[3])
@@ -137,9 +137,14 @@ pub fn Node.split(tile: Tile, weight: Int, take children: List<Node>) -> Node {
   proved require is_divisible(tile), not tile.is_empty(), children.size == 4
   proved require every quadrant, child in children { child.tile == quarter(tile, quadrant) }
   proved require children.sum(child => child.weight) <= weight
+  claim result.tile == tile and result.weight == weight and identical(result.children, children)
 
   var count = weight, weight_floor = weight
-  for child in children {
+  for at, child in children {
+    invariant count == weight - children[..at].sum(done => done.weight)
+    invariant weight_floor <= weight
+      and every done in children[..at] { weight_floor <= done.weight_floor }
+
     count -= child.weight
     weight_floor = min(weight_floor, child.weight_floor)
   }
@@ -149,9 +154,15 @@ pub fn Node.split(tile: Tile, weight: Int, take children: List<Node>) -> Node {
 
 pub fn Node.size(self) -> Int {
   proved require family_size(self) <= Int.max_value()
+  claim result == family_size(self)
 
   var size = 1
-  for child in @children { size += child.size() }
+  for at, child in @children {
+    invariant size == 1 + @children[..at].sum(done => family_size(done))
+
+    size += child.size()
+  }
+
   size
 }
 
