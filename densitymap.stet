@@ -8,6 +8,7 @@ pub module
 must only panic explicitly
 
 import ./cell_proofs
+import ./envelope
 import ./geometry { encloses, is_measurable, levels, longer_side }
 import ./hot_spots { meets }
 import ./merge_proofs { cells_called_for }
@@ -37,8 +38,8 @@ pub type DensityMap {
   pub readonly node_count: Int = 1,
   // A cell splits when its count reaches this, and a family with less is folded. It only rises.
   pub readonly split_threshold: Positive,
-  // Where the threshold started. Only claims can read this.
-  pub readonly split_at: ProofOnly<Int>,
+  // Where the threshold started.
+  pub readonly split_at: Positive,
   // Every point that was accepted. Only claims can read this, and it's never stored.
   pub readonly accepted: ProofOnly<List<Point>> = proof_only([]),
   // Whether it has taken in another map. Only claims can read this.
@@ -100,12 +101,7 @@ pub fn DensityMap.new(region: Rect, node_budget: Positive, split_at: Positive = 
 
   if region.is_empty() { fail :empty }
   if not is_measurable(region) { fail :too_large }
-  DensityMap {
-    root: Node(region),
-    node_budget,
-    split_threshold: split_at,
-    split_at: proof_only(split_at),
-  }
+  DensityMap { root: Node(region), node_budget, split_threshold: split_at, split_at }
 }
 
 pub fn DensityMap.region(self) -> Rect { @root.tile }
@@ -262,6 +258,14 @@ pub fn DensityMap.merge(edit self, other: DensityMap) fails BadMerge {
   @node_count = @root.size()
   @accepted = proof_only(@accepted + other.accepted)
   @is_merged = proof_only(true)
+}
+
+// Returns bytes to store, which are the same on every machine. README.md gives their format.
+pub fn DensityMap.to_bytes(self) -> List<u8> {
+  Rect { x0, y0, x1, y1 } = @region()
+  var numbers: List<Int> = [x0, y0, x1, y1, @node_budget, @split_at, @split_threshold]
+  @root.list_weights(edit numbers)
+  envelope.pack(numbers)
 }
 
 // Lists every cell, each before its quarters. A cell that's one unit wide or high splits into two

@@ -333,6 +333,12 @@ pub fn Node.list_cells(self, edit cells: List<Cell>) {
   }
 }
 
+// Lists the family's weights, each before its quarters'.
+pub fn Node.list_weights(self, edit weights: List<Int>) {
+  weights.push(@weight)
+  for child in @children { child.list_weights(edit weights) }
+}
+
 // A true count is at least `lower` and at most `upper`.
 pub data Bounds { lower: Int, upper: Int }
 
