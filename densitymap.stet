@@ -9,8 +9,9 @@ must only panic explicitly
 
 import ./cell_proofs
 import ./envelope
-import ./geometry { encloses, is_measurable, levels, longer_side }
+import ./geometry { count_levels, encloses, is_measurable, levels, longer_side }
 import ./hot_spots { meets }
+import ./loading
 import ./merge_proofs { cells_called_for }
 import ./merging
 import ./quadtree {
@@ -29,6 +30,7 @@ pub type Cell = quadtree.Cell
 pub type Density = hot_spots.Density
 pub type Raster = raster.Raster
 pub type BadRaster = raster.BadRaster
+pub type BadBytes = envelope.BadBytes
 pub type Positive = Int where it >= 1
 
 pub type DensityMap {
@@ -40,9 +42,11 @@ pub type DensityMap {
   pub readonly split_threshold: Positive,
   // Where the threshold started.
   pub readonly split_at: Positive,
-  // Every point that was accepted. Only claims can read this, and it's never stored.
+  // Every point that was accepted. Only claims can read this, and it's never stored. So a loaded
+  // map starts with stand-ins, which are in the cells that counted the real ones.
   pub readonly accepted: ProofOnly<List<Point>> = proof_only([]),
-  // Whether it has taken in another map. Only claims can read this.
+  // Whether it has taken in another map, or was loaded with cells that show it had. Only claims can
+  // read this.
   pub readonly is_merged: ProofOnly<Bool> = proof_only(false),
 }
   claim @node_count == family_size(@root)
@@ -260,12 +264,49 @@ pub fn DensityMap.merge(edit self, other: DensityMap) fails BadMerge {
   @is_merged = proof_only(true)
 }
 
+// The region, the budget and the two thresholds are saved before the weights.
+const first_weight_at = 7
+
 // Returns bytes to store, which are the same on every machine. README.md gives their format.
 pub fn DensityMap.to_bytes(self) -> List<u8> {
   Rect { x0, y0, x1, y1 } = @region()
   var numbers: List<Int> = [x0, y0, x1, y1, @node_budget, @split_at, @split_threshold]
   @root.list_weights(edit numbers)
   envelope.pack(numbers)
+}
+
+// A forged total near the largest Int would make `add` overflow. A real map can only get here by
+// adding over 3 * 10^18 points, one at a time.
+const max_loaded_total = 1 << 62
+
+// Makes a map again from what `to_bytes` returned. The bytes may come from anywhere.
+pub fn DensityMap.from_bytes(bytes: [u8]) -> DensityMap fails BadBytes {
+  numbers = envelope.unpack(bytes)
+  [x0, y0, x1, y1, node_budget, split_at, split_threshold, total, ..] =
+    numbers else fail :breaks_rules
+  region = Rect(x0, y0, x1, y1)
+  if region.is_empty() or not is_measurable(region) { fail :breaks_rules }
+  if not (1 <= split_at <= split_threshold and 0 <= total <= max_loaded_total) {
+    fail :breaks_rules
+  }
+
+  node_count = numbers.size - first_weight_at
+  if node_count > node_budget or total > i128(split_threshold) * node_budget { fail :breaks_rules }
+  is_over_ceiling = i128(split_threshold - 1) * node_budget > i128(count_levels(region)) * total * 4
+  if split_threshold > split_at and is_over_ceiling { fail :breaks_rules }
+
+  var at: Size = first_weight_at
+  root = loading.read_family(numbers, edit at, region, split_threshold)
+  if at != numbers.size { fail :breaks_rules }
+  DensityMap {
+    node_budget,
+    node_count,
+    split_threshold,
+    split_at,
+    accepted: proof_only(loading.stand_in_points(root)),
+    is_merged: proof_only(not is_capped(root, split_threshold)),
+    root,
+  }
 }
 
 // Lists every cell, each before its quarters. A cell that's one unit wide or high splits into two

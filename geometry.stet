@@ -73,6 +73,16 @@ pub spec fn levels(side: Int) -> Int {
   if side <= 1 { 1 } else { 1 + levels((side + 1) / 2) }
 }
 
+pub fn count_levels(tile: Tile) -> Int {
+  var side = max(tile.x1 - tile.x0, tile.y1 - tile.y0), count = 1
+  while side > 1 {
+    side -= side / 2
+    count += 1
+  }
+
+  count
+}
+
 pub spec fn longer_side(rect: Rect) -> Int { max(rect.x1 - rect.x0, rect.y1 - rect.y0) }
 
 // Quadrants 1 and 3 have the larger x, and 2 and 3 the larger y.

@@ -1,5 +1,5 @@
 import densitymap { Bounds, DensityMap, Point, Rect }
-import ./streams { Coordinate, History, Stream, is_in, seven_in_one_place }
+import ./streams { Coordinate, History, Stream, is_in, reloaded, seven_in_one_place }
 
 test "the true count is within the bounds, after each point" (
   stream: Stream,
@@ -33,6 +33,7 @@ test "the true count is within the bounds, whatever is done to the maps" (
         maps[at].merge(maps[other])
         accepted[at] = accepted[at] + accepted[other]
       }
+      :reload => maps[at] = reloaded(maps[at])
     }
 
     (bounds, cells) = (maps[at].bounds(rect), maps[at].cells())

@@ -1,6 +1,6 @@
 import densitymap { BadMerge, Bounds, Cell, Density, DensityMap, Point, Rect }
 import ./streams {
-  doubled, expect_same, five_in_first_corner, four_in_last_corner, map_of, small_map,
+  doubled, expect_same, five_in_first_corner, four_in_last_corner, map_of, reloaded, small_map,
 }
 
 test "a merged map has the points of both, whichever takes in the other" {
@@ -20,8 +20,11 @@ test "the lighter crowd folds if the budget can't keep both" {
   expect (map.total(), map.node_count, map.split_threshold) == (9, 9, 3)
   expect map.cells().has(Cell { rect: Rect(2, 2, 4, 4), count: 2, guaranteed: 2, is_split: false })
   expect map.bounds(Rect(3, 3, 4, 4)) == Bounds { lower: 0, upper: 6 }
+  var loaded = reloaded(map)
   map.add(Point(3, 3))
+  loaded.add(Point(3, 3))
   expect (map.total(), map.node_count, map.split_threshold) == (10, 5, 4)
+  expect_same(loaded, map)
 }
 
 test "a cell that neither map had split is split, and can be a new hot spot" {
@@ -56,7 +59,8 @@ test "a map doubles 57 times, and then has too many points" {
   full = doubled(five_in_first_corner(), 57)
   expect (full.total(), full.node_count, full.split_threshold)
     == (720_575_940_379_279_360, 9, 7_205_759_403_792_794)
-  var map = copy full
+  var map = reloaded(full)
+  expect_same(map, full)
   expect map.merge(full) fails :too_many_points
   expect_same(map, full)
 }
@@ -75,6 +79,7 @@ test "a merge may reach 10^18 points but not pass it, though adding may" {
   expect map.merge(small_map([])) succeeds
   map.add(Point(3, 0))
   expect map.total() == most + 1
+  expect_same(reloaded(map), map)
   expect map.merge(small_map([])) fails :too_many_points
 }
 
@@ -99,6 +104,8 @@ test "the deepest maps merge, with the largest budget or threshold" {
   var whole = DensityMap(region, node_budget: most, split_at: most)
   whole.merge(deep)
   expect (whole.total(), whole.node_count, whole.split_threshold) == (200, 1, most)
+  expect_same(reloaded(deep), deep)
+  expect_same(reloaded(whole), whole)
 }
 
 expect "{BadMerge.different_regions}" == "the maps' regions differ"

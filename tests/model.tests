@@ -1,7 +1,7 @@
 // Compares the map with a slow version that has no tree, and no running totals.
 
 import densitymap { Cell, DensityMap, Point, Rect }
-import ./streams { Few, History, Side, Stream, WideStream, area, is_in, map_of }
+import ./streams { Few, History, Side, Stream, WideStream, area, is_in, map_of, reloaded }
 
 // A path has a letter for each quarter on the way down, so a family's paths share a prefix.
 data PlainCell { path: Text, rect: Rect, count: Int = 0 }
@@ -144,7 +144,7 @@ test "after each point, no crowded cell is left whole and no light family is lef
   }
 }
 
-test "the cells are those of the plain version, after any mix of adding and merging" (
+test "the cells are those of the plain version, after any mix of adding, merging and reloading" (
   history: History,
 ) {
   var maps = history.empty_maps()
@@ -160,6 +160,7 @@ test "the cells are those of the plain version, after any mix of adding and merg
         maps[at].merge(maps[other])
         plains[at] = plains[at].merged_with(plains[other])
       }
+      :reload => maps[at] = reloaded(maps[at])
     }
 
     expect_agreement(maps[at], plains[at])

@@ -1,6 +1,6 @@
 import codec
-import densitymap { DensityMap, Point, Rect }
-import ./streams { WideStream, five_in_first_corner, map_of, small_map }
+import densitymap { BadBytes, DensityMap, Point, Rect }
+import ./streams { WideStream, expect_same, five_in_first_corner, map_of, reloaded, small_map }
 
 // Stored maps depend on these bytes, which were worked out by another program from the format.
 const version_1_sample = """
@@ -34,3 +34,51 @@ test "maps with the same cells have the same bytes, whatever points made them" {
   other = small_map([Point(3, 3), Point(2, 0), Point(1, 1), Point(0, 1), Point(0, 0)])
   expect other.to_bytes() == five_in_first_corner().to_bytes()
 }
+
+test "bytes of version 1 load" {
+  expect_same(DensityMap.from_bytes(sample_bytes()), sample_map())
+}
+
+test "a loaded map is the same, and stays so after more points and a merge" (stream: WideStream) {
+  var map = stream.full_map(), loaded = reloaded(map)
+  expect_same(loaded, map)
+  for point in stream.points().reversed() {
+    map.add(point)
+    loaded.add(point)
+  }
+
+  expect_same(loaded, map)
+  map.merge(stream.full_map())
+  loaded.merge(reloaded(stream.full_map()))
+  expect_same(loaded, map)
+}
+
+test "bytes that are cut short, or go on after the end, are refused" {
+  bytes = five_in_first_corner().to_bytes()
+  for size in 0..bytes.size { expect DensityMap.from_bytes(bytes[..size]) fails :cut_short }
+  expect DensityMap.from_bytes(bytes + [0]) fails :trailing_bytes
+  expect DensityMap.from_bytes(bytes + bytes) fails :trailing_bytes
+}
+
+test "bytes with any one changed to any other value are refused" {
+  saved = five_in_first_corner().to_bytes()
+  for at, right in saved {
+    var bytes = copy saved
+    for difference in 1..256 {
+      bytes[at] = right ^ u8(difference)
+      match at {
+        0..4 => expect DensityMap.from_bytes(bytes) fails :not_a_map
+        4..8 => expect DensityMap.from_bytes(bytes) fails :unknown_version(_)
+        8..16 if bytes[at] > right => expect DensityMap.from_bytes(bytes) fails :cut_short
+        8..16 => expect DensityMap.from_bytes(bytes) fails :trailing_bytes
+        else => expect DensityMap.from_bytes(bytes) fails :damaged
+      }
+    }
+  }
+}
+
+expect DensityMap.from_bytes(each("x", "x,y\n300,700\n301,700\n302,701\n")) fails :not_a_map
+
+// A later version may change everything after its number.
+expect DensityMap.from_bytes(['D', 'M', 'A', 'P', 0, 0, 0, 2]) fails :unknown_version(2)
+expect "{BadBytes.unknown_version(2)}" == "the saved map has format version 2, and only 1 is known"

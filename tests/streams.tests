@@ -27,7 +27,7 @@ pub fn Stream.empty_map(self) -> DensityMap { DensityMap(@region(), @budget, @sp
 pub fn Stream.full_map(self) -> DensityMap { map_of(@region(), @budget, @split_at, @points()) }
 
 type Which = Int where 0 <= it < 3
-pub type Step = add(Burst) | take_in(Which)
+pub type Step = add(Burst) | take_in(Which) | reload
 type Steps = List<(Which, Step)> where it.size <= 16
 
 // What's done to three maps of one region, each of which has its own budget and starting threshold.
@@ -125,3 +125,5 @@ pub fn expect_same(a: DensityMap, b: DensityMap) {
     == (b.region(), b.total(), b.node_count, b.node_budget, b.split_threshold)
   expect a.split_at == b.split_at and a.to_bytes() == b.to_bytes()
 }
+
+pub fn reloaded(map: DensityMap) -> DensityMap { DensityMap.from_bytes(map.to_bytes()) }

@@ -1,0 +1,33 @@
+// Rebuilds a quadtree from its saved weights, which may be forged.
+
+import ./envelope { BadBytes }
+import ./geometry { Point, Tile, is_divisible, longer_side, quarter }
+import ./quadtree { Node }
+
+// Reads the family whose weights start at `at`, and moves past them. The tree's shape isn't saved,
+// since a node is split just when its weight reaches the threshold.
+pub fn read_family(weights: [Int], edit at: Size, tile: Tile, threshold: Int) -> Node
+    fails BadBytes {
+  proved require threshold >= 1
+  claim terminates
+  decreases longer_side(tile)
+
+  weight = weights.get(at) else fail :breaks_rules
+  at += 1
+  if weight < 0 or (weight > 0 and tile.is_empty()) { fail :breaks_rules }
+  if weight < threshold or not is_divisible(tile) { return Node.leaf(tile, weight) }
+
+  // allow(deep-input): each level halves the sides of a tile, so there are at most 64.
+  a = read_family(weights, edit at, quarter(tile, 0), threshold)
+  b = read_family(weights, edit at, quarter(tile, 1), threshold)
+  c = read_family(weights, edit at, quarter(tile, 2), threshold)
+  d = read_family(weights, edit at, quarter(tile, 3), threshold)
+  if i128(a.weight) + b.weight + c.weight + d.weight > weight { fail :breaks_rules }
+  Node.split(tile, weight, [a, b, c, d])
+}
+
+// As many points in each node's first corner as the node holds itself.
+pub spec fn stand_in_points(node: Node) -> [Point] {
+  range_list(0, node.count).map(_ => Point(node.tile.x0, node.tile.y0))
+    + node.children.flat_map(child => stand_in_points(child))
+}
