@@ -11,6 +11,7 @@ import ./cell_proofs
 import ./envelope
 import ./geometry { count_levels, encloses, is_measurable, levels, longer_side }
 import ./hot_spots { meets }
+import ./load_proofs { stand_in_points }
 import ./loading
 import ./merge_proofs { cells_called_for }
 import ./merging
@@ -281,6 +282,9 @@ const max_loaded_total = 1 << 62
 
 // Makes a map again from what `to_bytes` returned. The bytes may come from anywhere.
 pub fn DensityMap.from_bytes(bytes: [u8]) -> DensityMap fails BadBytes {
+  claim never panics except ["deep recursion"]
+  claim terminates
+
   numbers = envelope.unpack(bytes)
   [x0, y0, x1, y1, node_budget, split_at, split_threshold, total, ..] =
     numbers else fail :breaks_rules
@@ -298,12 +302,22 @@ pub fn DensityMap.from_bytes(bytes: [u8]) -> DensityMap fails BadBytes {
   var at: Size = first_weight_at
   root = loading.read_family(numbers, edit at, region, split_threshold)
   if at != numbers.size { fail :breaks_rules }
+
+  proof load_proofs.stand_ins_fit(root, region)
+  prove every rect: Rect {
+    count_enclosed(root, rect)
+      <= true_count(stand_in_points(root), rect)
+      <= count_overlapped(root, rect)
+  } by {
+    load_proofs.stand_ins_fit(root, rect)
+  }
+
   DensityMap {
     node_budget,
     node_count,
     split_threshold,
     split_at,
-    accepted: proof_only(loading.stand_in_points(root)),
+    accepted: proof_only(stand_in_points(root)),
     is_merged: proof_only(not is_capped(root, split_threshold)),
     root,
   }

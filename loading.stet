@@ -1,14 +1,24 @@
 // Rebuilds a quadtree from its saved weights, which may be forged.
 
 import ./envelope { BadBytes }
-import ./geometry { Point, Tile, is_divisible, longer_side, quarter }
-import ./quadtree { Node }
+import ./geometry { Tile, is_divisible, longer_side, quarter }
+import ./quadtree { Node, family_size, is_folded, is_refined }
 
 // Reads the family whose weights start at `at`, and moves past them. The tree's shape isn't saved,
 // since a node is split just when its weight reaches the threshold.
 pub fn read_family(weights: [Int], edit at: Size, tile: Tile, threshold: Int) -> Node
     fails BadBytes {
   proved require threshold >= 1
+  claim if succeeds {
+    result.tile == tile
+      and weights.get(old at) == result.weight
+      and at == old at + family_size(result)
+  }
+
+  claim if succeeds {
+    is_refined(result, threshold) and is_folded(result, threshold)
+  }
+
   claim terminates
   decreases longer_side(tile)
 
@@ -24,10 +34,4 @@ pub fn read_family(weights: [Int], edit at: Size, tile: Tile, threshold: Int) ->
   d = read_family(weights, edit at, quarter(tile, 3), threshold)
   if i128(a.weight) + b.weight + c.weight + d.weight > weight { fail :breaks_rules }
   Node.split(tile, weight, [a, b, c, d])
-}
-
-// As many points in each node's first corner as the node holds itself.
-pub spec fn stand_in_points(node: Node) -> [Point] {
-  range_list(0, node.count).map(_ => Point(node.tile.x0, node.tile.y0))
-    + node.children.flat_map(child => stand_in_points(child))
 }
