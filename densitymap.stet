@@ -7,6 +7,8 @@ pub module
 
 must only panic explicitly
 
+part saving_laws
+
 import ./cell_proofs
 import ./envelope
 import ./geometry { count_levels, encloses, is_measurable, levels, longer_side }
@@ -50,6 +52,7 @@ pub type DensityMap {
   // read this.
   pub readonly is_merged: ProofOnly<Bool> = proof_only(false),
 }
+  claim not @root.tile.is_empty()
   claim @node_count == family_size(@root)
   claim @node_count <= @node_budget
   claim is_refined(@root, @split_threshold) and is_folded(@root, @split_threshold)
@@ -265,14 +268,27 @@ pub fn DensityMap.merge(edit self, other: DensityMap) fails BadMerge {
   @is_merged = proof_only(true)
 }
 
+spec fn saved_settings(map: DensityMap) -> [Int] {
+  Rect { x0, y0, x1, y1 } = map.region()
+  [x0, y0, x1, y1, map.node_budget, map.split_at, map.split_threshold]
+}
+
+spec fn saved_numbers(map: DensityMap) -> [Int] {
+  saved_settings(map) + quadtree.all_weights(map.root)
+}
+
 // The region, the budget and the two thresholds are saved before the weights.
 const first_weight_at = 7
 
 // Returns bytes to store, which are the same on every machine. README.md gives their format.
 pub fn DensityMap.to_bytes(self) -> List<u8> {
+  claim result.size == 76 + 8 * @node_count
+  claim envelope.unpack(result) == saved_numbers(self)
+
   Rect { x0, y0, x1, y1 } = @region()
   var numbers: List<Int> = [x0, y0, x1, y1, @node_budget, @split_at, @split_threshold]
   @root.list_weights(edit numbers)
+  prove numbers == saved_numbers(self)
   envelope.pack(numbers)
 }
 
@@ -284,8 +300,27 @@ const max_loaded_total = 1 << 62
 pub fn DensityMap.from_bytes(bytes: [u8]) -> DensityMap fails BadBytes {
   claim never panics except ["deep recursion"]
   claim terminates
+  claim if envelope.unpack(bytes) fails _ { fails }
+  claim every saved: DensityMap {
+    if envelope.unpack(bytes) returns found
+        and found == saved_numbers(saved)
+        and saved.total() <= max_loaded_total {
+      succeeds
+        and saved_settings(result) == saved_settings(saved)
+        and load_proofs.is_alike(result.root, saved.root)
+    }
+  }
 
   numbers = envelope.unpack(bytes)
+  prove every saved: DensityMap {
+    if numbers == saved_numbers(saved) {
+      load_proofs.is_listed_at(saved.root, numbers, first_weight_at)
+        and numbers.size == first_weight_at + saved.node_count
+    }
+  } by {
+    load_proofs.weights_are_listed(saved.root, saved_settings(saved), [], numbers)
+  }
+
   [x0, y0, x1, y1, node_budget, split_at, split_threshold, total, ..] =
     numbers else fail :breaks_rules
   region = Rect(x0, y0, x1, y1)

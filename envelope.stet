@@ -33,15 +33,32 @@ pub BadBytes is Shown {
 }
 
 pub fn pack(numbers: [Int]) -> List<u8> {
+  claim result.size == header_size + 8 * numbers.size + checksum_size
+  claim unpack(result) == numbers
+
   var bytes = copy magic.bytes
   bytes.put_be32(version)
   bytes.put_be64(u64(numbers.size))
-  for number in numbers { bytes.put_be64(u64.wrap(number)) }
+  spec header = bytes
+  for at, number in numbers {
+    invariant bytes.size == header_size + 8 * at and bytes[..header_size] == header
+    invariant every done in 0..at { number_at(bytes, done) == numbers[done] }
+
+    bytes.put_be64(u64.wrap(number))
+  }
+
   bytes.put_be32(crc.crc32(0, bytes))
+  proof unpacks_as(bytes, numbers)
   bytes
 }
 
 pub fn unpack(bytes: [u8]) -> List<Int> fails BadBytes {
+  claim succeeds == (fault(bytes) is none)
+  claim if succeeds {
+    bytes.size == header_size + 8 * result.size + checksum_size
+      and every at, number in result { number == number_at(bytes, at) }
+  }
+
   if fault(bytes) is some(found) { fail found }
   List.filled_by((bytes.size - header_size - checksum_size) / 8, at => number_at(bytes, at))
 }
@@ -65,4 +82,30 @@ fn number_at(bytes: [u8], at: Int) -> Int {
   proved require 0 <= at, header_size + 8 * at + 8 <= bytes.size
 
   Int.wrap(bytes.load_be64(header_size + 8 * at))
+}
+
+proof fn unpacks_as(bytes: [u8], numbers: [Int]) {
+  require bytes.size == header_size + 8 * numbers.size + checksum_size, bytes.size <= 1 << 48
+  require fault(bytes) is none, every at, number in numbers { number_at(bytes, at) == number }
+  claim unpack(bytes) == numbers
+}
+
+pub proof fn only_one_size_unpacks(shorter: [u8], longer: [u8]) {
+  require shorter.size < longer.size, shorter == longer[..shorter.size]
+  claim fault(shorter) is not none or fault(longer) is not none
+}
+
+pub proof fn changed_byte_shows(bytes: [u8], changed: [u8], at: Int) {
+  require 0 <= at < bytes.size, changed.size == bytes.size
+  require changed[at] != bytes[at], changed == bytes.with_item_at(at, changed[at])
+  claim fault(bytes) is not none or fault(changed) is not none
+
+  end = bytes.size - checksum_size
+  if at < end {
+    crc.crc32_shows_change(0, bytes[..end], at, changed[at])
+    prove changed[..end] == bytes[..end].with_item_at(at, changed[at])
+  } else if end >= 0 {
+    prove changed[..end] == bytes[..end]
+    prove changed.load_be32(end) != bytes.load_be32(end)
+  }
 }

@@ -2,6 +2,7 @@
 
 import ./envelope { BadBytes }
 import ./geometry { Tile, is_divisible, longer_side, quarter }
+import ./load_proofs { is_alike, is_saved_at }
 import ./quadtree { Node, family_size, is_folded, is_refined }
 
 // Reads the family whose weights start at `at`, and moves past them. The tree's shape isn't saved,
@@ -19,6 +20,13 @@ pub fn read_family(weights: [Int], edit at: Size, tile: Tile, threshold: Int) ->
     is_refined(result, threshold) and is_folded(result, threshold)
   }
 
+  // Any family that keeps the rules is read back.
+  claim every saved: Node {
+    if is_saved_at(saved, weights, old at, tile, threshold) {
+      succeeds and is_alike(result, saved) and family_size(result) == family_size(saved)
+    }
+  }
+
   claim terminates
   decreases longer_side(tile)
 
@@ -32,6 +40,22 @@ pub fn read_family(weights: [Int], edit at: Size, tile: Tile, threshold: Int) ->
   b = read_family(weights, edit at, quarter(tile, 1), threshold)
   c = read_family(weights, edit at, quarter(tile, 2), threshold)
   d = read_family(weights, edit at, quarter(tile, 3), threshold)
+  prove every saved: Node {
+    if is_saved_at(saved, weights, old at, tile, threshold) {
+      saved.children.size == 4
+        and saved.weight == weight
+        and is_alike(a, saved.children[0])
+        and is_alike(b, saved.children[1])
+        and is_alike(c, saved.children[2])
+        and is_alike(d, saved.children[3])
+        and saved.count == weight - a.weight - b.weight - c.weight - d.weight
+        and at == old at + family_size(saved)
+    }
+  } by {
+    quadtree.sum_of_four(saved.children, child => child.weight)
+    quadtree.sum_of_four(saved.children, child => family_size(child))
+  }
+
   if i128(a.weight) + b.weight + c.weight + d.weight > weight { fail :breaks_rules }
   Node.split(tile, weight, [a, b, c, d])
 }

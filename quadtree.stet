@@ -333,10 +333,22 @@ pub fn Node.list_cells(self, edit cells: List<Cell>) {
   }
 }
 
-// Lists the family's weights, each before its quarters'.
+// A family's weights, each before those of its quarters.
+pub spec fn all_weights(node: Node) -> [Int] {
+  [node.weight] + node.children.flat_map(child => all_weights(child))
+}
+
 pub fn Node.list_weights(self, edit weights: List<Int>) {
+  claim weights == old weights + all_weights(self)
+  claim weights.size == old weights.size + family_size(self)
+
   weights.push(@weight)
-  for child in @children { child.list_weights(edit weights) }
+  for at, child in @children {
+    invariant weights
+      == old weights + [@weight] + @children[..at].flat_map(done => all_weights(done))
+
+    child.list_weights(edit weights)
+  }
 }
 
 // A true count is at least `lower` and at most `upper`.
