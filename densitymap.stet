@@ -107,6 +107,8 @@ pub fn DensityMap.new(region: Rect, node_budget: Positive, split_at: Positive = 
     result.split_threshold == split_at and result.split_at == split_at and result.node_count == 1
   }
 
+  claim if succeeds { not result.is_merged }
+
   if region.is_empty() { fail :empty }
   if not is_measurable(region) { fail :too_large }
   DensityMap { root: Node(region), node_budget, split_threshold: split_at, split_at }
@@ -137,6 +139,15 @@ pub fn DensityMap.add(edit self, point: Point) fails OutsideRegion {
   claim if succeeds {
     every cell in all_cells(@root) {
       cell.guaranteed == count_enclosed(old @root, cell.rect) + Int(encloses(cell.rect, leaf.rect))
+    }
+  }
+
+  // Any count that was within its bounds stays so. In a loaded map, that covers the real points.
+  claim if succeeds {
+    every rect: Rect {
+      count_enclosed(@root, rect) <= count_enclosed(old @root, rect) + Int(rect.has(point))
+        and count_overlapped(@root, rect)
+          >= count_overlapped(old @root, rect) + Int(rect.has(point))
     }
   }
 
@@ -230,6 +241,13 @@ pub fn DensityMap.merge(edit self, other: DensityMap) fails BadMerge {
     every cell in all_cells(@root) {
       cell.guaranteed
         == count_enclosed(old @root, cell.rect) + count_enclosed(other.root, cell.rect)
+    }
+  }
+
+  // So any counts that were within the two maps' bounds add up to one that's within the new ones.
+  claim if succeeds {
+    every rect: Rect {
+      merge_proofs.is_no_tighter_than_both(@root, old @root, other.root, rect)
     }
   }
 

@@ -2,7 +2,7 @@
 
 import ./geometry { Point, Rect }
 import ./quadtree {
-  Node, all_cells, all_weights, count_enclosed, count_overlapped, family_size, is_folded,
+  Node, all_cells, all_weights, count_enclosed, count_overlapped, family_size, is_capped, is_folded,
   is_refined, sum_of_four,
 }
 
@@ -103,6 +103,15 @@ pub proof fn alike_families_agree(a: Node, b: Node, rect: Rect) {
     sum_of_four(b.children, child => count_enclosed(child, rect))
     sum_of_four(a.children, child => count_overlapped(child, rect))
     sum_of_four(b.children, child => count_overlapped(child, rect))
+  }
+}
+
+pub proof fn alike_families_are_capped(a: Node, b: Node, threshold: Int) {
+  require is_alike(a, b), is_capped(b, threshold)
+  claim is_capped(a, threshold)
+
+  prove every at, child in a.children { is_capped(child, threshold) } by {
+    alike_families_are_capped(child, b.children[at], threshold)
   }
 }
 

@@ -39,6 +39,20 @@ pub proof fn saved_map_loads(map: DensityMap, rect: Rect) {
   }
 }
 
+// A map that never took in another keeps the cap on its cells' own counts.
+pub proof fn loading_is_no_merge(map: DensityMap) {
+  require map.total() <= 1 << 62, not map.is_merged
+  claim if map.to_bytes() returns bytes {
+    DensityMap.from_bytes(bytes) returns loaded and not loaded.is_merged
+  }
+
+  prove every root: Node {
+    if load_proofs.is_alike(root, map.root) { is_capped(root, map.split_threshold) }
+  } by {
+    load_proofs.alike_families_are_capped(root, map.root, map.split_threshold)
+  }
+}
+
 // So a saved map is refused if it's cut short, or has anything after its end.
 pub proof fn only_one_size_loads(shorter: [u8], longer: [u8]) {
   require shorter.size < longer.size, shorter.is_prefix_of(longer)
