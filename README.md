@@ -1,5 +1,5 @@
 # densitymap
-A Stet package that counts streaming points in a grid that refines where they crowd and coarsens where they're rare. It keeps no points, and no more cells than you allow. It returns hot spots, an estimated raster, and lower and upper counts for any rectangle.
+A Stet package that counts streaming points in a grid that refines where they crowd and coarsens where they're rare. It keeps no points, and no more cells than you allow. It returns hot spots, an estimated raster, and lower and upper counts for any rectangle. Maps can be saved, loaded and merged.
 
 Add it to your project with `stet add DIR local/densitymap`, where DIR is this folder.
 
@@ -35,23 +35,82 @@ Coordinates are Ints, in a unit that you choose. For degrees or meters, scale an
 | `hot_spots(density)` | Lists the cells that certainly have `points` for each `per_area` square units, densest first. Of nested ones, it gives only the smallest, which may hold few of the larger one's points. |
 | `raster(view, columns, rows, max_pixels: 1 << 28)` | Estimates the count in each pixel of a view, which needn't be the region. It fails if the view is empty, or there are more pixels than `max_pixels` or 2^48, which is all that a list can hold. |
 | `cells()` | Lists every cell, with its `rect`, its own `count`, its `guaranteed` count and `is_split`. |
-| `total()`, `region()`, `node_count`, `node_budget`, `split_threshold` | Say how the map stands. |
+| `merge(other)` | Takes in the points of another map, which stays as it was. It fails, and changes nothing, with `:different_regions`, or else with `:too_many_points` if the total would pass 10^18. |
+| `to_bytes()` | Returns bytes for you to store: 76, and 8 for each node. |
+| `DensityMap.from_bytes(bytes)` | Makes the map again. The bytes may come from anywhere, and it fails with a `BadBytes` if they're wrong (see "The format"). |
+| `total()`, `region()`, `node_count`, `node_budget`, `split_at`, `split_threshold` | Say how the map stands. |
 
 **At a low density, a stray point can hide a small crowd from `hot_spots`,** since only the smallest dense cell is listed. In a 32 × 32 map, at 1 point per 256 units, 16 points at (31, 0) make the region hot. After one more at (0, 31), only that point's quarter is listed.
 
 ## How it works
 A point is counted in the smallest cell that has it. When a cell's count reaches the *split threshold*, it splits into four, unless it's a single unit. It keeps that count, since nobody knows which quarters those points were in. A cell's *guaranteed count* is its own plus those of all the cells inside it.
 
-The threshold starts at `split_at`. It rises by one whenever a cell needs to split and the budget has no room, or the total passes the threshold times the budget. Each family of cells that has fewer points than the new threshold then folds back into one cell. Those are the lightest that are split. Refining one place down to a unit takes four nodes for each halving of the region, so 40 for a side of 1024. If the budget can't do that for every crowd, those with fewer points stay in larger cells.
+The threshold starts at `split_at`. As points are added, it rises by one whenever a cell needs to split and the budget has no room, or the total passes the threshold times the budget. Each family of cells that has fewer points than the new threshold then folds back into one cell. Those are the lightest that are split. Refining one place down to a unit takes four nodes for each halving of the region, so 40 for a side of 1024. If the budget can't do that for every crowd, those with fewer points stay in larger cells.
 
-A rectangle's lower count comes from the cells wholly inside it, and its upper count adds the cells that its edge cuts. Each of those holds at most the threshold, so raise the budget for tighter bounds. A raster shares a parent's points among its quarters as the later points fell, and spreads them evenly over a cell that isn't split. The map never forgets, so make a new one for each period that you want to see alone.
+A rectangle's lower count comes from the cells wholly inside it, and its upper count adds the cells that its edge cuts. Unless the map has taken in another, each of those holds at most the threshold, so raise the budget for tighter bounds. A raster shares a parent's points among its quarters as the later points fell, and spreads them evenly over a cell that isn't split. The map never forgets, so make a new one for each period, and merge those that you want to see together.
 
 A node takes about 80 bytes. In a region of 2^20 × 2^20, adding a point took 80 to 160 ns with a budget of 20,000 nodes, and about 1 µs with a million. Deep trees cost more: 100 busy units in a region of 2^62 × 2^62 took 900 ns with 20,000 nodes.
 
 A raster takes 8 bytes for each pixel, and while it's drawn, 16 for each column and row. The default `max_pixels` allows 16,384 × 16,384, which is 2 GiB, or as many pixels in one row, which takes 6 GiB to draw. A raster that's within `max_pixels` but doesn't fit in memory stops your program, so lower it on a small machine, or if the size comes from outside.
 
+## Merging
+Keep a map for each server or each five minutes, and store its `to_bytes()`. This makes "the last hour" from those, oldest first:
+
+```stet
+import local/densitymap { DensityMap, Rect }
+
+const region = Rect(0, 0, 1024, 1024)
+
+fn last_hour(periods: [List<u8>]) -> DensityMap {
+  var hour = DensityMap(region, node_budget: 1000)
+  for bytes in periods.last_items(12) { hour.merge(DensityMap.from_bytes(bytes)) }
+  hour
+}
+```
+
+The receiver keeps its own budget and `split_at`, so to change a budget, merge into an empty map. Each cell's guaranteed count becomes the sum of the two maps' lower counts for it. One that's larger than a unit is split just when that reaches the threshold, even if neither map had split it. The threshold becomes the least, not below the receiver's, at which those cells fit the budget and the total is at most the threshold times the budget.
+
+**Merging costs tightness.** A rectangle's bounds are at best the sums of its bounds in the two maps, and are looser where a family has to fold. Each map left its first points with large cells, and those add up: after twelve periods at a threshold of 16, the region's own cell holds 192. So a split cell may hold more than the threshold, and a larger budget brings back no detail. A small budget folds at each merge, so with three maps or more, their order can matter.
+
+On three streams of 1.44 million points, the mean gap between the bounds of random rectangles compared as below with that of one map that saw every point. That map and the receiver each had a budget of 20,000. For tighter bounds, use fewer and longer periods, with larger budgets.
+
+| Merged from | Gap |
+|-|-|
+| 12 periods, each with a budget of 20,000 | 0.9 to 1.9 times as wide |
+| 12 periods, each with a budget of 1,000 | 1.7 to 4.7 times |
+| 288 periods, each with a budget of 20,000 | 4.8 to 8.6 times |
+
+A merge goes through the two maps twice and sorts one number for each split cell, whatever the total. It builds the new cells before it frees the old ones. Merging two maps of a million nodes took 0.2 s, and saving and loading the result took 0.02 s and 0.04 s.
+
+## The format
+This is version 1. All numbers are big-endian.
+
+| Offset | Bytes | What |
+|-|-|-|
+| 0 | 4 | `DMAP` in ASCII |
+| 4 | 4 | The version, unsigned |
+| 8 | 8 | How many signed 8-byte numbers follow, which is 7 plus the nodes |
+| 16 | 32 | The region's `x0`, `y0`, `x1` and `y1` |
+| 48 | 24 | `node_budget`, `split_at` and `split_threshold` |
+| 72 | 8 for each node | Each cell's guaranteed count, in the order of `cells()` |
+| The end | 4 | The CRC-32 of all the bytes before it, as in gzip |
+
+The region's cell is first. A cell is split just when it's larger than one unit and its guaranteed count reaches the threshold. It's then followed by its quarters, each with all the cells inside it: low x and low y, high x and low y, low x and high y, then high x and high y. The high half gets an odd side's extra unit. A cell's own count is whatever its quarters leave of its guaranteed count.
+
+`from_bytes` fails with the first of these that applies, and `"{failure}"` is a message to show. It takes time and memory in proportion to the bytes, about 11 bytes for each.
+
+| Failure | When |
+|-|-|
+| `:not_a_map` | The bytes start with something other than `DMAP`. |
+| `:unknown_version(n)` | The version isn't 1. |
+| `:cut_short`, `:trailing_bytes` | They end inside the header, or there are fewer or more than it says. |
+| `:damaged` | The checksum doesn't match. |
+| `:breaks_rules` | A new map couldn't have that region, budget or `split_at`. Or the counts don't make exactly one tree, within the budget. Or a cell's own count is negative, or an empty cell has points. Or the threshold is under `split_at` or total ÷ budget, or has risen over the ceiling that's given below. Or the total is over 2^62, which would leave `add` too near an overflow. |
+
+The checksum catches accidents. A forged map that keeps all the rules loads, so sign the bytes if you need to know who made them. It also keeps the budget that it claims, so to limit how far it can grow, merge it into a map of your own.
+
 ## What's proved
-For every region, budget and stream of points, as long as memory doesn't run out:
+For every region and budget, and any mix of adding, merging, saving and loading, as long as memory doesn't run out:
 - The counts in all cells add up exactly to the points accepted.
 - The node budget is never exceeded.
 - Every point in the region is accepted. One outside it is refused, and changes nothing.
@@ -59,12 +118,18 @@ For every region, budget and stream of points, as long as memory doesn't run out
 - A rectangle's true count lies within its bounds, and those are exactly the counts of the cells inside it and of the cells that overlap it.
 - `cells()` lists every cell, each before its quarters. A cell's guaranteed count is its own count plus those of the listed cells inside it, and at least that many points really landed in its `rect`.
 - A hot spot's guaranteed count meets the density, and at least that many points really landed in it. Every cell whose guaranteed count meets the density is listed, unless a cell inside it is. No two hot spots overlap, and they come densest first, by their densities as F64s.
-- No cell larger than one unit holds more than the split threshold itself, or reaches it without being split. No family with fewer points than the threshold stays split, and a cell of one unit never splits.
-- The threshold starts at `split_at` and never falls. It rises exactly when "How it works" says, and by one.
-- Only light families fold. One that folds isn't where the new point landed, and has under total ÷ budget points, or no more than the cell that needs its room.
+- No cell larger than one unit reaches the split threshold without being split, or holds more than that itself unless the map has taken in another. No family with fewer points than the threshold stays split, and a cell of one unit never splits.
+- The threshold starts at `split_at` and never falls. A point raises it exactly when "How it works" says, and by one. The total is never over the threshold times the budget.
+- A point only makes light families fold. One that folds isn't where the new point landed, and has under total ÷ budget points, or no more than the cell that needs its room.
 - Once it has risen, the threshold is at most 1 + 4 × levels × total ÷ budget. *Levels* is how many sizes the region's longer side has as it's halved down to one unit, so 11 for 1024. That's a worst case: on five long streams whose ceiling was 21,001, the threshold ended between 250 and 1,232.
 - `raster` fails just when the table above says, and otherwise has the columns and rows that you asked for. A pixel that's wholly outside the region is exactly 0. The step that divides a width or height among the pixels shares out all of it that's in view, and none of it twice. The rest of the drawing is only tested.
+- A merge fails just when the table above says, and then changes nothing. Otherwise the receiver has the points of both, with the cells that "Merging" says, and no lower threshold would have done.
+- A saved map of up to 2^62 points loads with the same region, budget, thresholds, cells and bounds. Maps that have those in common give the same bytes, 76 and 8 for each node.
+- A saved map is refused if it's cut short, has anything after its end, or has any one byte changed.
+- Loading any bytes comes to an end, and doesn't panic if the stack has room for its recursion. What it returns keeps the rules above.
 - No coordinate, however large, causes an overflow or an index out of range.
+
+Bytes hold no points, so what's said above of a loaded map's true counts holds only if `to_bytes` wrote them.
 
 ## What's checked at run time
 A call panics if you give it a budget, `split_at`, density, raster size or `max_pixels` below 1, or ask a raster for a pixel that it doesn't have. The counts and the threshold are checked for overflow, which would take 9 × 10^18 points.
@@ -72,3 +137,6 @@ A call panics if you give it a budget, `split_at`, density, raster size or `max_
 ## What's only tested
 - A raster's estimates. Apart from rounding, a raster of the region adds up to the total, each pixel is within its bounds, and a finer raster adds up to a coarser one. Those are tried on regions and views with sides up to 2^63, and on pixels that cut through units. On five streams of 5 million points, with 20,000 nodes, a 32 × 32 raster put under 0.1% of them in a wrong pixel.
 - Which quarters get the extra unit of an odd side, and the order that quarters are listed in. The whole map is compared with a slow, plain version, on regions of any size with budgets up to 300, and once with 1,500.
+- That a loaded map gives the same rasters and hot spots as the saved one, and stays the same as it after further points and merges. Mixes of adding, merging and reloading are compared with the plain version.
+- That the bytes are laid out as "The format" says, and which failure `from_bytes` gives.
+- The time that merging and loading take, and that loading stays within the stack, since it goes one call deeper for each of at most 64 levels. Their memory is only measured by hand.

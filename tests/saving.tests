@@ -1,5 +1,5 @@
 import codec
-import densitymap { BadBytes, DensityMap, Point, Rect }
+import densitymap { BadBytes, Density, DensityMap, Point, Rect }
 import ./streams { WideStream, expect_same, five_in_first_corner, map_of, reloaded, small_map }
 
 // Stored maps depend on these bytes, which were worked out by another program from the format.
@@ -42,6 +42,9 @@ test "bytes of version 1 load" {
 test "a loaded map is the same, and stays so after more points and a merge" (stream: WideStream) {
   var map = stream.full_map(), loaded = reloaded(map)
   expect_same(loaded, map)
+  density = Density { points: 1, per_area: 1000 }
+  expect loaded.hot_spots(density) == map.hot_spots(density)
+  expect loaded.raster(map.region(), 7, 5).counts == map.raster(map.region(), 7, 5).counts
   for point in stream.points().reversed() {
     map.add(point)
     loaded.add(point)
