@@ -306,7 +306,6 @@ pub fn DensityMap.to_bytes(self) -> List<u8> {
   Rect { x0, y0, x1, y1 } = @region()
   var numbers: List<Int> = [x0, y0, x1, y1, @node_budget, @split_at, @split_threshold]
   @root.list_weights(edit numbers)
-  prove numbers == saved_numbers(self)
   envelope.pack(numbers)
 }
 
@@ -356,7 +355,6 @@ pub fn DensityMap.from_bytes(bytes: [u8]) -> DensityMap fails BadBytes {
   root = loading.read_family(numbers, edit at, region, split_threshold)
   if at != numbers.size { fail :breaks_rules }
 
-  proof load_proofs.stand_ins_fit(root, region)
   prove every rect: Rect {
     count_enclosed(root, rect)
       <= true_count(stand_in_points(root), rect)

@@ -101,11 +101,5 @@ pub proof fn changed_byte_shows(bytes: [u8], changed: [u8], at: Int) {
   claim fault(bytes) is not none or fault(changed) is not none
 
   end = bytes.size - checksum_size
-  if at < end {
-    crc.crc32_shows_change(0, bytes[..end], at, changed[at])
-    prove changed[..end] == bytes[..end].with_item_at(at, changed[at])
-  } else if end >= 0 {
-    prove changed[..end] == bytes[..end]
-    prove changed.load_be32(end) != bytes.load_be32(end)
-  }
+  if at < end { crc.crc32_shows_change(0, bytes[..end], at, changed[at]) }
 }

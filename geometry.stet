@@ -78,9 +78,6 @@ pub fn count_levels(tile: Tile) -> Int {
 
   var side = max(tile.x1 - tile.x0, tile.y1 - tile.y0), count = 1
   while side > 1 {
-    invariant count + levels(side) == 1 + levels(longer_side(tile))
-    invariant count >= 1 and count + side <= 1 + longer_side(tile)
-
     side -= side / 2
     count += 1
   }

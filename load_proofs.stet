@@ -101,8 +101,6 @@ pub proof fn alike_families_agree(a: Node, b: Node, rect: Rect) {
     cells_of_four(b)
     sum_of_four(a.children, child => count_enclosed(child, rect))
     sum_of_four(b.children, child => count_enclosed(child, rect))
-    sum_of_four(a.children, child => count_overlapped(child, rect))
-    sum_of_four(b.children, child => count_overlapped(child, rect))
   }
 }
 

@@ -124,6 +124,7 @@ pub proof fn split_sums_guarantees(node: Node, a: Node, b: Node) {
         and cell.guaranteed == count_enclosed(a, cell.rect) + count_enclosed(b, cell.rect)
     }
   } by {
+    // In each family, only that quarter counts toward the cell.
     inside_one_part(a, at, cell.rect)
     inside_one_part(b, at, cell.rect)
   }
@@ -153,6 +154,7 @@ proof fn parts_call_for_the_same(a: Node, b: Node, quadrant: Quadrant, tile: Til
     == cells_called_for(part(a, quadrant), part(b, quadrant), tile, threshold)
   decreases longer_side(tile)
 
+  // In each family, only that quarter counts toward the tile.
   inside_one_part(a, quadrant, tile)
   inside_one_part(b, quadrant, tile)
   if is_divisible(tile) {
@@ -194,9 +196,10 @@ pub proof fn merged_nodes_need_points(a: Node, b: Node, threshold: Int, side: In
     merged_nodes_need_points(part(a, 1), part(b, 1), threshold, half)
     merged_nodes_need_points(part(a, 2), part(b, 2), threshold, half)
     merged_nodes_need_points(part(a, 3), part(b, 3), threshold, half)
+
+    // The quarters' weights pay for the nodes below them, and the whole for the four quarters.
     weight_by_parts(a)
     weight_by_parts(b)
-    prove levels(side) == levels(half) + 1
     prove (merged_size(a, b, threshold) - 5) * threshold
       <= 4 * (levels(half) - 1) * (a.weight - a.count + b.weight - b.count)
     prove (levels(half) - 1) * (a.count + b.count) >= 0

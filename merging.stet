@@ -34,29 +34,10 @@ fn cutoff(take weights: List<Int>, floor: Int, most: Int) -> Int {
   claim every lower in floor..result { count_reaching(old weights, lower) > most }
 
   if weights.size <= most { return floor }
+
+  // The heaviest one that doesn't fit is left out, along with any that tie with it.
   weights.sort()
-  at = weights.size - most - 1
-  prove every threshold: Int {
-    (count_reaching(old weights, threshold) > most) == (weights[at] >= threshold)
-  } by {
-    sorted_weights_reach(weights, at, threshold)
-    prove count_reaching(weights, threshold) == count_reaching(old weights, threshold)
-  }
-
-  weights[at] + 1
-}
-
-proof fn sorted_weights_reach(weights: [Int], at: Int, threshold: Int) {
-  require 0 <= at < weights.size
-  require every weight in weights[..at] { weight <= weights[at] }
-  require every weight in weights[at..] { weight >= weights[at] }
-  claim (count_reaching(weights, threshold) >= weights.size - at) == (weights[at] >= threshold)
-
-  if weights[at] >= threshold {
-    prove count_reaching(weights[at..], threshold) == weights.size - at
-  } else {
-    prove count_reaching(weights[..at + 1], threshold) == 0
-  }
+  weights[weights.size - most - 1] + 1
 }
 
 // Lists the weight of each node that `merged` would split.

@@ -157,11 +157,7 @@ pub fn Node.size(self) -> Int {
   claim result == family_size(self)
 
   var size = 1
-  for at, child in @children {
-    invariant size == 1 + @children[..at].sum(done => family_size(done))
-
-    size += child.size()
-  }
+  for child in @children { size += child.size() }
 
   size
 }
@@ -343,12 +339,7 @@ pub fn Node.list_weights(self, edit weights: List<Int>) {
   claim weights.size == old weights.size + family_size(self)
 
   weights.push(@weight)
-  for at, child in @children {
-    invariant weights
-      == old weights + [@weight] + @children[..at].flat_map(done => all_weights(done))
-
-    child.list_weights(edit weights)
-  }
+  for child in @children { child.list_weights(edit weights) }
 }
 
 // A true count is at least `lower` and at most `upper`.

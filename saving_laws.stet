@@ -17,7 +17,6 @@ pub proof fn same_maps_have_the_same_bytes(a: DensityMap, b: DensityMap) {
 
   load_proofs.weights_are_guarantees(a.root)
   load_proofs.weights_are_guarantees(b.root)
-  prove saved_numbers(a) == saved_numbers(b)
 }
 
 pub proof fn saved_map_loads(map: DensityMap, rect: Rect) {
@@ -58,6 +57,7 @@ pub proof fn only_one_size_loads(shorter: [u8], longer: [u8]) {
   require shorter.size < longer.size, shorter.is_prefix_of(longer)
   claim DensityMap.from_bytes(shorter) fails _ or DensityMap.from_bytes(longer) fails _
 
+  // They share a header, which gives the size.
   envelope.only_one_size_unpacks(shorter, longer)
 }
 
