@@ -17,7 +17,7 @@ These hold after any mix of adding, merging, saving and loading.
 10. A merge gives up no more detail than the receiver's budget and threshold call for. Each cell's guaranteed count is the sum of the two maps' lower counts for it, and a cell larger than one unit is split just when that reaches the threshold.
 11. A merge never changes the other map, or the receiver's budget and starting threshold. It's refused, and changes nothing, if the regions differ, or else if the total would pass 10^18.
 12. Only a merge can leave a cell larger than one unit holding more than the threshold itself, and that cell is split.
-13. A saved map loads as the same map, with the same answers now and after any further points or merges.
+13. A saved map of up to 2^62 points loads as the same map, with the same answers now and after any further points or merges.
 14. Maps with the same region, budget, thresholds and cells give the same bytes on every machine: at most 128, plus 12 for each node.
 15. No bytes can make loading stop the caller's program. It refuses those that aren't a saved map, have an unknown version, are cut short, go on after the end, have any one byte changed, or describe a map that breaks these rules.
 16. A merge's time depends on the nodes, and not on the total or the threshold's rise. Loading takes time and memory in proportion to the bytes, whatever sizes they claim.

@@ -97,7 +97,7 @@ This is version 1. All numbers are big-endian.
 
 The region's cell is first. A cell is split just when it's larger than one unit and its guaranteed count reaches the threshold. It's then followed by its quarters, each with all the cells inside it: low x and low y, high x and low y, low x and high y, then high x and high y. The high half gets an odd side's extra unit. A cell's own count is whatever its quarters leave of its guaranteed count.
 
-`from_bytes` fails with the first of these that applies, and `"{failure}"` is a message to show. It takes time and memory in proportion to the bytes, about 11 bytes for each.
+`from_bytes` fails with the first of these that applies, and `"{failure}"` is a message to show. Its time is in proportion to the bytes, and its memory is about 12 times their size.
 
 | Failure | When |
 |-|-|
