@@ -1,14 +1,14 @@
 # Notes
 
 ## Open questions about the spec
-- **How large a total may saved bytes claim?** The ticket limits only a merge, to 10^18, and adding can take a map past that. But a forged total near 2^63 would make a later `add` overflow and stop the caller's program, against rule 5. So loading refuses a total over 2^62. A real map would need over 3 × 10^18 calls of `add` to get there. The alternative is to load any total that fits in an Int, and have `add` refuse a point that doesn't.
+- **What comes back for a group that can't be one hot spot?** The ticket joins a group "wherever it can", and doesn't lift rule 4. But the rectangle around a group may fall short of the density, or overlap another. So rule 19 says when it's used, and otherwise the group stays in its cells. A rectangle may take in another group's cells whole, or else one speck in its corner would leave a large crowd in crumbs. The alternatives are to cover such a group with several rectangles, to put one around groups that overlap, or to lift rule 4 for joined hot spots.
 
 ## Rules that must always hold
 These hold after any mix of adding, merging, saving and loading.
 1. No point is lost or counted twice: the counts in all cells add up exactly to the points accepted.
 2. The map never has more nodes than its budget.
 3. The true count of any rectangle lies within the bounds that I'm given for it.
-4. A cell is called a hot spot only when its guaranteed count meets the density threshold, and no two hot spots overlap.
+4. A cell or a joined rectangle is called a hot spot only when its guaranteed count meets the density threshold, and no two hot spots overlap.
 5. Every point in the region is accepted, however full the map is. One outside it is refused, and changes nothing.
 6. Detail follows the crowd: however full the budget, no family stays split while a cell with more points waits to split.
 7. A raster of the whole region adds up to the points accepted, apart from rounding.
@@ -21,6 +21,9 @@ These hold after any mix of adding, merging, saving and loading.
 14. Maps with the same region, budget, thresholds and cells give the same bytes on every machine: at most 128, plus 12 for each node.
 15. No bytes can make loading stop the caller's program. It refuses those that aren't a saved map, have an unknown version, are cut short, go on after the end, have any one byte changed, or describe a map that breaks these rules.
 16. A merge's time depends on the nodes, and not on the total or the threshold's rise. Loading takes time and memory in proportion to the bytes, whatever sizes they claim.
+17. Joining loses nothing: each hot spot that's listed without it lies wholly inside one that's returned.
+18. A joined hot spot's guaranteed count is the map's lower count for its rectangle, so at least that many points really landed there.
+19. A group of neighboring hot spots comes back as the smallest rectangle around it, unless that falls short of the density, cuts through a hot cell, or overlaps a hot spot that's listed before it. Each hot cell that's in no such rectangle comes back as it is.
 
 ## Other rules
 The owner has decided these:
@@ -30,6 +33,7 @@ The owner has decided these:
 - Of nested dense cells, the smallest is the hot spot, though at a low density a stray point can then hide a small crowd.
 - When the budget can't refine every crowd, the heaviest get the detail, however small their lead.
 - A raster of more than 2^28 pixels is refused, unless the caller passes another `max_pixels`.
+- Loading refuses a total over 2^62, since a forged one near 2^63 would make a later `add` overflow.
 
 These are the package's own choices:
 - A side of odd length gives its extra unit to the quarters with the larger coordinate.
