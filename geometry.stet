@@ -47,6 +47,23 @@ pub proof fn overlapping_shares_a_point(a: Rect, b: Rect, point: Point) {
   claim if a.has(point) and b.has(point) { overlaps(a, b) }
 }
 
+// The smallest rectangle that encloses them all.
+pub fn around(rects: [Rect]) -> Rect {
+  proved require not rects.is_empty()
+
+  var box = rects[0]
+  for rect in rects {
+    box = Rect(
+      min(box.x0, rect.x0),
+      min(box.y0, rect.y0),
+      max(box.x1, rect.x1),
+      max(box.y1, rect.y1),
+    )
+  }
+
+  box
+}
+
 // Whether the width and the height are Ints, and aren't negative.
 pub fn is_measurable(rect: Rect) -> Bool {
   0 <= i128(rect.x1) - rect.x0 <= Int.max_value()

@@ -24,3 +24,4 @@ test "the largest tile is measured and divided with no overflow" {
 }
 
 expect is_divisible(Rect(0, 0, 1, 2)) and not is_divisible(Rect(5, 5, 6, 6))
+expect around([Rect(0, 0, 1, 1), Rect(3, -2, 4, 0), Rect(-1, 2, 0, 5)]) == Rect(-1, -2, 4, 5)
