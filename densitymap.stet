@@ -13,6 +13,7 @@ import ./cell_proofs
 import ./envelope
 import ./geometry { count_levels, encloses, is_measurable, levels, longer_side }
 import ./hot_spots { meets }
+import ./joining
 import ./load_proofs { stand_in_points }
 import ./loading
 import ./merge_proofs { cells_called_for }
@@ -31,6 +32,7 @@ pub type Rect = geometry.Rect
 pub type Bounds = quadtree.Bounds
 pub type Cell = quadtree.Cell
 pub type Density = hot_spots.Density
+pub type HotSpot = joining.HotSpot
 pub type Raster = raster.Raster
 pub type BadRaster = raster.BadRaster
 pub type BadBytes = envelope.BadBytes
@@ -443,6 +445,14 @@ pub fn DensityMap.hot_spots(self, density: Density) -> List<Cell> {
   }
 
   hot_spots.find(@root, density)
+}
+
+// Lists the hot spots with each group of neighbors joined into the smallest rectangle around it,
+// largest guaranteed count first. That rectangle is left out if it falls short of the density, cuts
+// through a hot cell or overlaps an earlier one. Any cell that's in no rectangle is listed as it
+// is.
+pub fn DensityMap.joined_hot_spots(self, density: Density) -> List<HotSpot> {
+  joining.find(@root, density)
 }
 
 // That's 16,384 by 16,384, or 2 GiB.

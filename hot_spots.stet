@@ -25,7 +25,7 @@ pub spec fn smallest_dense(node: Node, density: Density) -> [Cell] {
   if below.size == 0 and meets(density, node.weight, node.tile) { [node.cell()] } else { below }
 }
 
-fn is_dense(count: Int, tile: Tile, density: Density) -> Bool {
+pub fn is_dense(count: Int, tile: Tile, density: Density) -> Bool {
   proved require count >= 0
   claim result == meets(density, count, tile)
 

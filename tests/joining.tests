@@ -1,0 +1,111 @@
+import densitymap { Density, DensityMap, Point, Rect }
+import ./streams { doubled, map_of, reloaded }
+
+const five = Density { points: 5 }
+
+fn repeated(times: Size, places: [(Int, Int)]) -> List<Point> {
+  places.flat_map(((x, y)) => List.filled(times, Point(x, y)))
+}
+
+fn map_with(points: [Point], split_at: Int = 1) -> DensityMap {
+  map_of(Rect(0, 0, 8, 8), 100, split_at, points)
+}
+
+fn joined(map: DensityMap, density: Density = five) -> List<(Rect, Int)> {
+  map.joined_hot_spots(density).map(spot => (spot.rect, spot.guaranteed))
+}
+
+fn unjoined(map: DensityMap, density: Density = five) -> List<(Rect, Int)> {
+  map.hot_spots(density).map(spot => (spot.rect, spot.guaranteed))
+}
+
+test "neighbors in all four quarters of the region are joined, in a loaded map too" {
+  map = map_with(repeated(10, [(3, 3), (4, 3), (3, 4), (4, 4)]))
+  expect joined(each(map, reloaded(map))) == [(Rect(3, 3, 5, 5), 31)]
+  expect unjoined(map).size == 4
+}
+
+test "a joined hot spot may be sure of more points than its parts add up to" {
+  map = map_with(repeated(10, [(0, 0), (1, 0), (0, 1), (1, 1)]))
+  expect unjoined(map).size == 4 and unjoined(map).sum(spot => spot.1) == 37
+  expect joined(map) == [(Rect(0, 0, 2, 2), 38)]
+}
+
+test "hot spots that meet only at a corner stay apart" {
+  expect joined(map_with(repeated(10, [(1, 1), (2, 2)])))
+    == [(Rect(2, 2, 3, 3), 9), (Rect(1, 1, 2, 2), 7)]
+}
+
+test "a group needn't fill its rectangle" {
+  map = map_with(repeated(20, [(2, 2), (3, 2), (4, 2), (4, 3)]))
+  expect joined(map) == [(Rect(2, 2, 5, 4), 76)]
+}
+
+test "neighbors of different sizes are joined" {
+  map = map_with(repeated(15, [(2, 0)]) + repeated(4, [(0, 0)]), split_at: 4)
+  expect unjoined(map, Density { points: 1 }) == [(Rect(2, 0, 3, 1), 3), (Rect(0, 0, 2, 2), 4)]
+  expect joined(map, Density { points: 1 }) == [(Rect(0, 0, 3, 2), 7)]
+}
+
+test "the largest count is first, and a tie goes to the lower y and then the lower x" {
+  map = map_with(repeated(10, [(0, 0), (1, 6), (6, 6), (6, 1)]))
+  expect joined(map)
+    == [(Rect(6, 1, 7, 2), 8), (Rect(1, 6, 2, 7), 8), (Rect(6, 6, 7, 7), 8), (Rect(0, 0, 1, 1), 7)]
+  expect joined(map, Density { points: 9 }).is_empty()
+}
+
+expect joined(map_with([])).is_empty()
+
+test "a group stays in its cells if its rectangle falls short of the density" {
+  map = map_with(repeated(10, [(0, 0), (1, 0), (0, 1)]))
+  expect joined(map, Density { points: 7 }) == [(Rect(0, 0, 2, 2), 28)]
+
+  across = map_with(repeated(10, [(1, 1), (2, 1), (1, 2)]))
+  expect joined(across, Density { points: 25, per_area: 4 }) == [(Rect(1, 1, 3, 3), 25)]
+  expect joined(across, Density { points: 2501, per_area: 400 })
+    == [(Rect(2, 1, 3, 2), 9), (Rect(1, 2, 2, 3), 9), (Rect(1, 1, 2, 2), 7)]
+}
+
+// Two sides of the square (0, 0, 3, 3).
+const bend: List<(Int, Int)> = [(0, 0), (1, 0), (2, 0), (0, 1), (0, 2)]
+
+test "a rectangle takes in another group that's wholly inside it" {
+  map = map_with(repeated(10, bend + [(2, 2)]))
+  expect unjoined(map).has((Rect(2, 2, 3, 3), 9))
+  expect joined(map) == [(Rect(0, 0, 3, 3), 55)]
+}
+
+test "of two rectangles that overlap, the one with the larger count is used" {
+  other_bend = repeated(9, [(4, 4), (3, 4), (2, 4), (4, 3), (4, 2)])
+  four = Density { points: 4 }
+  expect joined(map_with(other_bend), four) == [(Rect(2, 2, 5, 5), 38)]
+  expect joined(map_with(repeated(11, bend) + other_bend), four) == [
+    (Rect(0, 0, 3, 3), 51),
+    (Rect(4, 2, 5, 3), 9),
+    (Rect(2, 4, 3, 5), 9),
+    (Rect(4, 3, 5, 4), 7),
+    (Rect(3, 4, 4, 5), 7),
+    (Rect(4, 4, 5, 5), 7),
+  ]
+}
+
+test "a group stays in its cells if its rectangle would cut through a hot cell" {
+  map = map_with(repeated(12, [(0, 0)]) + repeated(10, bend) + repeated(4, [(3, 3)]), split_at: 4)
+  expect joined(map, Density { points: 2 }) == [(Rect(0, 0, 3, 3), 46)]
+  expect joined(map, Density { points: 1 }) == [
+    (Rect(0, 0, 1, 1), 10),
+    (Rect(1, 0, 2, 1), 10),
+    (Rect(0, 1, 1, 2), 10),
+    (Rect(2, 0, 3, 1), 6),
+    (Rect(0, 2, 1, 3), 6),
+    (Rect(2, 2, 4, 4), 4),
+  ]
+}
+
+test "huge counts are joined in the far corner of the largest region" {
+  (least, most) = (Int.min_value(), Int.max_value())
+  points = repeated(100, [(least, most - 1), (least, most - 2), (least, most - 3)])
+  map = doubled(map_of(Rect(least, 0, -1, most), 1000, 1, points), 51)
+  box = Rect(least, most - 3, least + 1, most)
+  expect joined(map) == [(box, map.bounds(box).lower)]
+}
