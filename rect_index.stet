@@ -23,7 +23,7 @@ fn divided(take rects: List<Rect>, by_x: Bool) -> RectIndex {
   middle = rects.size / 2
   RectIndex {
     box,
-    halves: [divided(rects[..middle], not by_x), divided(rects[middle..], not by_x)],
+    halves: [divided(copy rects[..middle], not by_x), divided(copy rects[middle..], not by_x)],
   }
 }
 
