@@ -449,9 +449,29 @@ pub fn DensityMap.hot_spots(self, density: Density) -> List<Cell> {
 
 // Lists the hot spots with each group of neighbors joined into the smallest rectangle around it,
 // largest guaranteed count first. That rectangle is left out if it falls short of the density, cuts
-// through a hot cell or overlaps an earlier one. Any cell that's in no rectangle is listed as it
-// is.
+// through a hot cell or overlaps an earlier one. A cell that's in no rectangle is listed as it is.
 pub fn DensityMap.joined_hot_spots(self, density: Density) -> List<HotSpot> {
+  // Nothing is lost.
+  claim every cell in hot_spots.smallest_dense(@root, density) {
+    any spot in result { encloses(spot.rect, cell.rect) }
+  }
+
+  // There are no false alarms: that many points really did land there.
+  claim every spot in result { spot.guaranteed <= true_count(@accepted, spot.rect) }
+  claim every spot in result { spot.guaranteed == count_enclosed(@root, spot.rect) }
+  claim every spot in result { meets(density, spot.guaranteed, spot.rect) }
+
+  // No point is in two of them.
+  claim every i in 0..result.size {
+    every j in 0..i {
+      every point: Point {
+        not (result[i].rect.has(point) and result[j].rect.has(point))
+      }
+    }
+  }
+
+  claim every at in 1..result.size { joining.comes_before(result[at - 1], result[at]) }
+
   joining.find(@root, density)
 }
 

@@ -50,6 +50,10 @@ pub proof fn overlapping_shares_a_point(a: Rect, b: Rect, point: Point) {
 // The smallest rectangle that encloses them all.
 pub fn around(rects: [Rect]) -> Rect {
   proved require not rects.is_empty()
+  claim every rect in rects { encloses(result, rect) }
+  claim every other: Rect {
+    if every rect in rects { encloses(other, rect) } { encloses(other, result) }
+  }
 
   var box = rects[0]
   for rect in rects {

@@ -1,5 +1,6 @@
 // Finds the smallest cells that are certainly dense.
 
+import ./cell_proofs { inside_one_quarter }
 import ./geometry { Rect, Tile, area, encloses, overlaps }
 import ./quadtree { Cell, Node, count_enclosed, whole_families }
 
@@ -87,25 +88,22 @@ proof fn is_a_number(points: Int, width: i128, height: i128) {
   claim (F64(points) / (F64(width) * F64(height))).abs() <= 1e20
 }
 
-// Whether a spot meets the density with points that the family has wholly inside it.
+// Whether a spot meets the density with just the points that the family has wholly inside it.
 spec fn is_certain(spot: Cell, node: Node, density: Density) -> Bool {
-  meets(density, spot.guaranteed, spot.rect) and spot.guaranteed <= count_enclosed(node, spot.rect)
+  encloses(node.tile, spot.rect)
+    and meets(density, spot.guaranteed, spot.rect)
+    and spot.guaranteed == count_enclosed(node, spot.rect)
 }
 
 proof fn all_are_certain(node: Node, density: Density) {
   claim every spot in smallest_dense(node, density) { is_certain(spot, node, density) }
 
   whole_families(node, node.tile)
-  prove every child in node.children {
-    every rect: Rect { count_enclosed(child, rect) >= 0 }
-  } by {
-    whole_families(child, rect)
-  }
-
-  prove every child in node.children {
+  prove every at, child in node.children {
     every spot in smallest_dense(child, density) { is_certain(spot, node, density) }
   } by {
     all_are_certain(child, density)
+    inside_one_quarter(node, at, spot.rect)
   }
 }
 

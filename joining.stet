@@ -1,15 +1,39 @@
 // Puts one rectangle in the place of each group of neighboring hot spots, wherever it can.
 
-import ./geometry { Rect, around, encloses }
-import ./hot_spots { Density, is_dense }
+import ./geometry { Rect, around, encloses, overlaps }
+import ./hot_spots { Density, is_dense, meets, smallest_dense }
 import ./neighbors
-import ./quadtree { Node }
+import ./quadtree { Node, count_enclosed }
 import ./rect_index { RectIndex }
 
 // A rectangle, which needn't be a cell, and the points that are certainly in it.
 pub data HotSpot { rect: Rect, guaranteed: Int }
 
+// Whether a spot has the family's lower count for its rectangle, and that meets the density.
+spec fn is_hot(spot: HotSpot, root: Node, density: Density) -> Bool {
+  spot.guaranteed == count_enclosed(root, spot.rect) and meets(density, spot.guaranteed, spot.rect)
+}
+
+spec fn are_apart(spots: [HotSpot]) -> Bool {
+  every i in 0..spots.size {
+    every j in 0..spots.size { i == j or not overlaps(spots[i].rect, spots[j].rect) }
+  }
+}
+
+pub spec fn comes_before(a: HotSpot, b: HotSpot) -> Bool {
+  if a.guaranteed != b.guaranteed { return a.guaranteed > b.guaranteed }
+  if a.rect.y0 != b.rect.y0 { a.rect.y0 < b.rect.y0 } else { a.rect.x0 < b.rect.x0 }
+}
+
 pub fn find(root: Node, density: Density) -> List<HotSpot> {
+  claim every cell in smallest_dense(root, density) {
+    any spot in result { encloses(spot.rect, cell.rect) }
+  }
+
+  claim every spot in result { is_hot(spot, root, density) }
+  claim are_apart(result)
+  claim every at in 1..result.size { comes_before(result[at - 1], result[at]) }
+
   cells = hot_spots.find(root, density)
     .map(cell => HotSpot { rect: cell.rect, guaranteed: cell.guaranteed })
   ranked(cover(cells, ranked(dense_boxes(root, cells, density))))
@@ -17,10 +41,14 @@ pub fn find(root: Node, density: Density) -> List<HotSpot> {
 
 // The rectangle around each group of two or more cells, if it meets the density.
 fn dense_boxes(root: Node, cells: [HotSpot], density: Density) -> List<HotSpot> {
+  proved require every cell in cells { encloses(root.tile, cell.rect) and not cell.rect.is_empty() }
+  claim every box in result { is_hot(box, root, density) }
+
   var boxes = List<HotSpot>()
   for group in neighbors.groups(cells.map(cell => cell.rect)) {
     if group.size < 2 { continue }
     rect = around(group)
+    prove encloses(root.tile, rect) and encloses(rect, group[0]) and not group[0].is_empty()
     guaranteed = root.bounds(rect).lower
     if is_dense(guaranteed, rect, density) { boxes.push(HotSpot { rect, guaranteed }) }
   }
@@ -29,17 +57,70 @@ fn dense_boxes(root: Node, cells: [HotSpot], density: Density) -> List<HotSpot> 
 }
 
 fn ranked(take spots: List<HotSpot>) -> List<HotSpot> {
+  proved require every spot in spots { spot.guaranteed >= 0 }
+  claim is_permutation(result, old spots)
+  claim if are_apart(old spots) { are_apart(result) }
+  claim every at in 1..result.size { not comes_before(result[at], result[at - 1]) }
+
   spots.sort_by(spot => (-spot.guaranteed, spot.rect.y0, spot.rect.x0))
   spots
+}
+
+spec fn is_obstructed(
+  box: HotSpot,
+  cells: [HotSpot],
+  earlier: [HotSpot],
+  taken: [HotSpot],
+) -> Bool {
+  (any cell in cells {
+    overlaps(box.rect, cell.rect) and not encloses(box.rect, cell.rect)
+  }) or any other in earlier { taken.has(other) and overlaps(box.rect, other.rect) }
 }
 
 // Takes each box in turn, unless it overlaps one that's taken or cuts through a cell. Then it takes
 // the cells that are in none of those.
 fn cover(cells: [HotSpot], boxes: [HotSpot]) -> List<HotSpot> {
+  proved require are_apart(cells)
+  claim are_apart(result)
+  claim every spot in result { cells.has(spot) or boxes.has(spot) }
+  claim every cell in cells {
+    any spot in result { encloses(spot.rect, cell.rect) }
+  }
+
+  // No box is left out without need.
+  claim every at, box in boxes {
+    result.has(box) or is_obstructed(box, cells, boxes[..at], result)
+  }
+
   cell_index = RectIndex(cells.map(cell => cell.rect))
   box_index = RectIndex(boxes.map(box => box.rect))
   var taken = List<HotSpot>(), overlapped = Set<Rect>()
-  for box in boxes {
+  for at, box in boxes {
+    invariant are_apart(taken) and every spot in taken { boxes[..at].has(spot) }
+    invariant every done in 0..at {
+      taken.has(boxes[done]) or is_obstructed(boxes[done], cells, boxes[..done], taken)
+    }
+
+    invariant every spot in taken {
+      every other in boxes {
+        if overlaps(spot.rect, other.rect) { overlapped.has(other.rect) }
+      }
+    }
+
+    invariant every spot in taken {
+      every cell in cells {
+        if overlaps(spot.rect, cell.rect) {
+          overlapped.has(cell.rect) and encloses(spot.rect, cell.rect)
+        }
+      }
+    }
+
+    invariant every rect: Rect {
+      if overlapped.has(rect) {
+        any spot in taken { overlaps(spot.rect, rect) }
+      }
+    }
+
     if overlapped.has(box.rect) { continue }
     reached = cell_index.overlapping(box.rect)
     if reached.all(cell => encloses(box.rect, cell)) {

@@ -8,6 +8,10 @@ data Side { line: Int, start: Int, end: Int, owner: u32 }
 
 // Neighbors, and their neighbors in turn, make a group. No two of the rectangles may overlap.
 pub fn groups(rects: [Rect]) -> List<List<Rect>> {
+  claim every group in result {
+    every rect in group { rects.has(rect) }
+  }
+
   var lefts = List<Side>(), rights = List<Side>(), tops = List<Side>(), bottoms = List<Side>()
   for at, rect in rects {
     Rect { x0, y0, x1, y1 } = rect
@@ -23,7 +27,14 @@ pub fn groups(rects: [Rect]) -> List<List<Rect>> {
   link_facing(tops, bottoms, edit sets)
 
   var members = Map<Int, List<Rect>>()
-  for at, rect in rects { members.get_or_insert(sets.find(at), []).push(rect) }
+  for at, rect in rects {
+    invariant every _, group in members {
+      every member in group { rects.has(member) }
+    }
+
+    members.get_or_insert(sets.find(at), []).push(rect)
+  }
+
   members.values()
 }
 
