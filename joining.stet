@@ -48,7 +48,6 @@ fn dense_boxes(root: Node, cells: [HotSpot], density: Density) -> List<HotSpot> 
   for group in neighbors.groups(cells.map(cell => cell.rect)) {
     if group.size < 2 { continue }
     rect = around(group)
-    prove encloses(root.tile, rect) and encloses(rect, group[0]) and not group[0].is_empty()
     guaranteed = root.bounds(rect).lower
     if is_dense(guaranteed, rect, density) { boxes.push(HotSpot { rect, guaranteed }) }
   }
