@@ -1,5 +1,5 @@
 # densitymap
-A Stet package that counts streaming points in a grid that refines where they crowd and coarsens where they're rare. It keeps no points, and no more cells than you allow. It returns hot spots, an estimated raster, and lower and upper counts for any rectangle. Maps can be saved, loaded and merged.
+A Stet package that counts streaming points in a grid that refines where they crowd and coarsens where they're rare. It keeps no points, and no more cells than you allow. It returns hot spots, as cells or joined into boxes, an estimated raster, and lower and upper counts for any rectangle. Maps can be saved, loaded and merged.
 
 Add it to your project with `stet add DIR local/densitymap`, where DIR is this folder.
 
@@ -33,6 +33,7 @@ Coordinates are Ints, in a unit that you choose. For degrees or meters, scale an
 | `add(point)` | Counts a point. It fails if the point is outside the region. |
 | `bounds(rect)` | Returns the `lower` and `upper` count of any rectangle. |
 | `hot_spots(density)` | Lists the cells that certainly have `points` for each `per_area` square units, densest first. Of nested ones, it gives only the smallest, which may hold few of the larger one's points. |
+| `joined_hot_spots(density)` | Lists those hot spots with neighbors joined into one rectangle wherever they can be (see "Joining hot spots"). Each is a `HotSpot`, with its `rect` and its `guaranteed` count. |
 | `raster(view, columns, rows, max_pixels: 1 << 28)` | Estimates the count in each pixel of a view, which needn't be the region. It fails if the view is empty, or there are more pixels than `max_pixels` or 2^48, which is all that a list can hold. |
 | `cells()` | Lists every cell, with its `rect`, its own `count`, its `guaranteed` count and `is_split`. |
 | `merge(other)` | Takes in the points of another map, which stays as it was. It fails, and changes nothing, with `:different_regions`, or else with `:too_many_points` if the total would pass 10^18. |
@@ -52,6 +53,47 @@ A rectangle's lower count comes from the cells wholly inside it, and its upper c
 A node takes about 80 bytes. In a region of 2^20 × 2^20, adding a point took 80 to 160 ns with a budget of 20,000 nodes, and about 1 µs with a million. Deep trees cost more: 100 busy units in a region of 2^62 × 2^62 took 900 ns with 20,000 nodes.
 
 A raster takes 8 bytes for each pixel, and while it's drawn, 16 for each column and row. The default `max_pixels` allows 16,384 × 16,384, which is 2 GiB, or as many pixels in one row, which takes 6 GiB to draw. A raster that's within `max_pixels` but doesn't fit in memory stops your program, so lower it on a small machine, or if the size comes from outside.
+
+## Joining hot spots
+`hot_spots` gives a crowd as many small cells. For a box to draw around each crowd, ask for them joined:
+
+```stet
+import local/densitymap { Density, DensityMap, Point, Rect }
+import random
+
+fn main() {
+  var clicks = DensityMap(Rect(0, 0, 1024, 1024), node_budget: 5000), rng = random.new(1)
+  for _ in 0..200_000 {
+    button = rng.below(5)
+    clicks.add(Point(100 + 160 * button + rng.below(120), 700 + rng.below(40)))
+  }
+
+  for spot in clicks.joined_hot_spots(Density { points: 4 }) {
+    Console.print("{spot.rect} had at least {spot.guaranteed}")
+  }
+}
+```
+
+Where `hot_spots` lists 2,127 cells, this prints the five buttons:
+
+```
+580..700 x 700..740 had at least 38772
+420..540 x 700..740 had at least 38385
+740..860 x 700..740 had at least 38361
+100..220 x 700..740 had at least 38216
+260..380 x 700..740 had at least 38130
+```
+
+Two hot cells are neighbors when they share a stretch of edge, and not just a corner. Neighbors, and their neighbors in turn, make a group, which comes back as the smallest rectangle around it. Its guaranteed count is `bounds(rect).lower`, which may be more than its cells add up to. The largest count comes first, and a tie goes to the lower `y0`, and then the lower `x0`.
+
+**Not every group can be joined,** since each hot spot still meets the density, and no two overlap. A group's rectangle is left out if it:
+- falls short of the density, as it may around a thin diagonal line,
+- cuts through a hot cell of another group, or
+- overlaps a rectangle that's listed before it.
+
+A hot cell that's in no listed rectangle comes back as it is. One that's inside another group's rectangle, like a dot in a ring, is part of that hot spot.
+
+Joining 120,000 hot spots took 0.1 to 0.5 s, depending on their layout. Joining 17 million took 50 s, and under 6 GB with the map.
 
 ## Merging
 Keep a map for each server or each five minutes, and store its `to_bytes()`. This makes "the last hour" from those, oldest first:
@@ -118,6 +160,7 @@ For every region and budget, and any mix of adding, merging, saving and loading,
 - A rectangle's true count lies within its bounds, and those are exactly the counts of the cells inside it and of the cells that overlap it.
 - `cells()` lists every cell, each before its quarters. A cell's guaranteed count is its own count plus those of the listed cells inside it, and at least that many points really landed in its `rect`.
 - A hot spot's guaranteed count meets the density, and at least that many points really landed in it. Every cell whose guaranteed count meets the density is listed, unless a cell inside it is. No two hot spots overlap, and they come densest first, by their densities as F64s.
+- Joining loses nothing: each of those hot spots lies wholly inside one that `joined_hot_spots` returns. Each that it returns has the map's lower count for its rectangle, which meets the density, and at least that many points really landed in it. No two overlap, and they come in the order that "Joining hot spots" gives. Which cells get joined is only tested.
 - No cell larger than one unit reaches the split threshold without being split, or holds more than that itself unless the map has taken in another. No family with fewer points than the threshold stays split, and a cell of one unit never splits.
 - The threshold starts at `split_at` and never falls. A point raises it exactly when "How it works" says, and by one. The total is never over the threshold times the budget.
 - A point only makes light families fold. One that folds isn't where the new point landed, and has under total ÷ budget points, or no more than the cell that needs its room.
@@ -132,11 +175,12 @@ For every region and budget, and any mix of adding, merging, saving and loading,
 Bytes hold no points, so what's said above of a loaded map's true counts holds only if `to_bytes` wrote them.
 
 ## What's checked at run time
-A call panics if you give it a budget, `split_at`, density, raster size or `max_pixels` below 1, or ask a raster for a pixel that it doesn't have. The counts and the threshold are checked for overflow, which would take 9 × 10^18 points.
+A call panics if you give it a budget, `split_at`, density, raster size or `max_pixels` below 1, or ask a raster for a pixel that it doesn't have. The counts and the threshold are checked for overflow, which would take 9 × 10^18 points. Joining panics on more than 2^32 hot spots, which would take a map of over 300 GB.
 
 ## What's only tested
 - A raster's estimates. Apart from rounding, a raster of the region adds up to the total, each pixel is within its bounds, and a finer raster adds up to a coarser one. Those are tried on regions and views with sides up to 2^63, and on pixels that cut through units. On five streams of 5 million points, with 20,000 nodes, a 32 × 32 raster put under 0.1% of them in a wrong pixel.
 - Which quarters get the extra unit of an odd side, and the order that quarters are listed in. The whole map is compared with a slow, plain version, on regions of any size with budgets up to 300, and once with 1,500.
 - That a loaded map gives the same rasters and hot spots as the saved one, and stays the same as it after further points and merges. Mixes of adding, merging and reloading are compared with the plain version.
+- That joining finds the right groups, and joins each one that it can. It's compared with a slow, plain version, on merged and loaded maps too, and is timed on six layouts of over 100,000 hot spots.
 - That the bytes are laid out as "The format" says, and which failure `from_bytes` gives.
 - The time that merging and loading take, and that loading stays within the stack, since it goes one call deeper for each of at most 64 levels. Their memory is only measured by hand.

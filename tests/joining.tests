@@ -1,4 +1,5 @@
 import densitymap { Density, DensityMap, Point, Rect }
+import random
 import ./streams { doubled, map_of, reloaded }
 
 const five = Density { points: 5 }
@@ -108,4 +109,21 @@ test "huge counts are joined in the far corner of the largest region" {
   map = doubled(map_of(Rect(least, 0, -1, most), 1000, 1, points), 51)
   box = Rect(least, most - 3, least + 1, most)
   expect joined(map) == [(box, map.bounds(box).lower)]
+}
+
+test "each of five buttons gets one box, as in the README" {
+  var clicks = DensityMap(Rect(0, 0, 1024, 1024), node_budget: 5000), rng = random.new(1)
+  for _ in 0..200_000 {
+    button = rng.below(5)
+    clicks.add(Point(100 + 160 * button + rng.below(120), 700 + rng.below(40)))
+  }
+
+  expect unjoined(clicks, Density { points: 4 }).size == 2127
+  expect joined(clicks, Density { points: 4 }) == [
+    (Rect(580, 700, 700, 740), 38_772),
+    (Rect(420, 700, 540, 740), 38_385),
+    (Rect(740, 700, 860, 740), 38_361),
+    (Rect(100, 700, 220, 740), 38_216),
+    (Rect(260, 700, 380, 740), 38_130),
+  ]
 }
