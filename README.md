@@ -93,6 +93,8 @@ Two hot cells are neighbors when they share a stretch of edge, and not just a co
 
 A hot cell that's in no listed rectangle comes back as it is. One that's inside another group's rectangle, like a dot in a ring, is part of that hot spot.
 
+So an ordinary round crowd can stay in hundreds of cells, if its rectangle cuts one at its rim. A large budget can also break a crowd into many groups: with 100,000 nodes, the example gives 5,121 hot spots.
+
 Joining 120,000 hot spots took 0.1 to 0.5 s, depending on their layout. Joining 17 million took 50 s, and under 6 GB with the map.
 
 ## Merging
@@ -152,27 +154,34 @@ The region's cell is first. A cell is split just when it's larger than one unit 
 The checksum catches accidents. A forged map that keeps all the rules loads, so sign the bytes if you need to know who made them. It also keeps the budget that it claims, so to limit how far it can grow, merge it into a map of your own.
 
 ## What's proved
-For every region and budget, and any mix of adding, merging, saving and loading, as long as memory doesn't run out:
+These hold for every region and budget, and any mix of adding, merging, saving and loading, as long as memory doesn't run out. Forged bytes can claim any counts, so what's said of where points really landed holds only if `to_bytes` wrote every map that you loaded.
+
+**Counting**
 - The counts in all cells add up exactly to the points accepted.
 - The node budget is never exceeded.
 - Every point in the region is accepted. One outside it is refused, and changes nothing.
-- A point is counted in the smallest cell that has it, and stays there until its family folds. No cell that's left after a fold gains or loses a guaranteed point by it.
-- A rectangle's true count lies within its bounds, and those are exactly the counts of the cells inside it and of the cells that overlap it.
+- A point is counted in the smallest cell that has it, and stays there until that cell is folded into a larger one. A fold doesn't change the guaranteed count of any cell that's left.
+- A rectangle's true count lies within its bounds. The lower is exactly the counts of the cells inside it, and the upper those of the cells that overlap it.
 - `cells()` lists every cell, each before its quarters. A cell's guaranteed count is its own count plus those of the listed cells inside it, and at least that many points really landed in its `rect`.
-- A hot spot's guaranteed count meets the density, and at least that many points really landed in it. Every cell whose guaranteed count meets the density is listed, unless a cell inside it is. No two hot spots overlap, and they come densest first, by their densities as F64s.
-- Joining loses nothing: each of those hot spots lies wholly inside one that `joined_hot_spots` returns. Each that it returns has the map's lower count for its rectangle, which meets the density, and at least that many points really landed in it. No two overlap, and they come in the order that "Joining hot spots" gives. Which cells get joined is only tested.
-- No cell larger than one unit reaches the split threshold without being split, or holds more than that itself unless the map has taken in another. No family with fewer points than the threshold stays split, and a cell of one unit never splits.
-- The threshold starts at `split_at` and never falls. A point raises it exactly when "How it works" says, and by one. The total is never over the threshold times the budget.
-- A point only makes light families fold. One that folds isn't where the new point landed, and has under total ÷ budget points, or no more than the cell that needs its room.
-- Once it has risen, the threshold is at most 1 + 4 × levels × total ÷ budget. *Levels* is how many sizes the region's longer side has as it's halved down to one unit, so 11 for 1024. That's a worst case: on five long streams whose ceiling was 21,001, the threshold ended between 250 and 1,232.
-- `raster` fails just when the table above says, and otherwise has the columns and rows that you asked for. A pixel that's wholly outside the region is exactly 0. The step that divides a width or height among the pixels shares out all of it that's in view, and none of it twice. The rest of the drawing is only tested.
-- A merge fails just when the table above says, and then changes nothing. Otherwise the receiver has the points of both, with the cells that "Merging" says, and no lower threshold would have done.
-- A saved map of up to 2^62 points loads with the same region, budget, thresholds, cells and bounds. Maps that have those in common give the same bytes, 76 and 8 for each node.
-- A saved map is refused if it's cut short, has anything after its end, or has any one byte changed.
-- Loading any bytes comes to an end, and doesn't panic if the stack has room for its recursion. What it returns keeps the rules above.
 - No coordinate, however large, causes an overflow or an index out of range.
 
-Bytes hold no points, so what's said above of a loaded map's true counts holds only if `to_bytes` wrote them.
+**Hot spots and rasters**
+- Joined or not, a hot spot's guaranteed count is the map's lower count for its rectangle. It meets the density, and at least that many points really landed there. No two hot spots in a list overlap.
+- `hot_spots` lists every cell whose guaranteed count meets the density, unless it lists a cell inside that one. They come densest first, by densities that are rounded to about 15 digits.
+- Joining loses nothing: each of those cells lies wholly inside a hot spot that `joined_hot_spots` returns. The largest count comes first, then the lower `y0`, then the lower `x0`. That neighbors get joined, and into the smallest rectangle around them, is only tested.
+- `raster` fails just when "Calls" says, and otherwise has the columns and rows that you asked for. A pixel that's wholly outside the region is exactly 0. The other pixels' estimates are only tested.
+
+**Splitting and folding.** A *family* is a split cell and all the cells inside it.
+- A cell larger than one unit is split just when its guaranteed count reaches the threshold. Only a merge, or forged bytes, can leave its own count over the threshold. A cell of one unit never splits.
+- The threshold starts at `split_at` and never falls. A point raises it exactly when "How it works" says, and by one. The total is never over the threshold times the budget.
+- Adding a point folds only light families, and never one that the point landed in. Each has under total ÷ budget points, or no more than the cell that needs its room.
+- Once it has risen, the threshold is at most 1 + 4 × levels × total ÷ budget. *Levels* is how many sizes the region's longer side has as it's halved down to one unit, so 11 for 1024. That's a worst case: on five long streams whose ceiling was 21,001, the threshold ended between 250 and 1,232.
+
+**Merging, saving and loading**
+- A merge fails just when "Calls" says, and then changes nothing. Otherwise the receiver has the points of both, with the cells and the threshold that "Merging" says.
+- A saved map of up to 2^62 points loads with the same region, budget, thresholds, cells and bounds. Maps that have those in common give the same bytes: 76, plus 8 for each node.
+- A saved map is refused if it's cut short, has anything after its end, or has any one byte changed.
+- Loading always finishes, whatever the bytes, and doesn't panic unless the stack runs out. Any map that it returns keeps the rules above.
 
 ## What's checked at run time
 A call panics if you give it a budget, `split_at`, density, raster size or `max_pixels` below 1, or ask a raster for a pixel that it doesn't have. The counts and the threshold are checked for overflow, which would take 9 × 10^18 points. Joining panics on more than 2^32 hot spots, which would take a map of over 300 GB.
@@ -181,6 +190,6 @@ A call panics if you give it a budget, `split_at`, density, raster size or `max_
 - A raster's estimates. Apart from rounding, a raster of the region adds up to the total, each pixel is within its bounds, and a finer raster adds up to a coarser one. Those are tried on regions and views with sides up to 2^63, and on pixels that cut through units. On five streams of 5 million points, with 20,000 nodes, a 32 × 32 raster put under 0.1% of them in a wrong pixel.
 - Which quarters get the extra unit of an odd side, and the order that quarters are listed in. The whole map is compared with a slow, plain version, on regions of any size with budgets up to 300, and once with 1,500.
 - That a loaded map gives the same rasters and hot spots as the saved one, and stays the same as it after further points and merges. Mixes of adding, merging and reloading are compared with the plain version.
-- That joining finds the right groups, and joins each one that it can. It's compared with a slow, plain version, on merged and loaded maps too, and is timed on six layouts of over 100,000 hot spots.
+- That joining finds the right groups, and puts the smallest rectangle around each one that it can. It's compared with a slow, plain version, on merged and loaded maps too, and is timed on six layouts of over 100,000 hot spots.
 - That the bytes are laid out as "The format" says, and which failure `from_bytes` gives.
 - The time that merging and loading take, and that loading stays within the stack, since it goes one call deeper for each of at most 64 levels. Their memory is only measured by hand.
