@@ -1,8 +1,8 @@
 import densitymap { Density, DensityMap, Point, Rect }
-import random
-import ./streams { doubled, map_of, reloaded }
+import ./streams { button_clicks, doubled, map_of, reloaded }
 
 const five = Density { points: 5 }
+const screen = Rect(0, 0, 1024, 1024)
 
 fn repeated(times: Size, places: [(Int, Int)]) -> List<Point> {
   places.flat_map(((x, y)) => List.filled(times, Point(x, y)))
@@ -35,6 +35,20 @@ test "a joined hot spot may be sure of more points than its parts add up to" {
 test "hot spots that meet only at a corner stay apart" {
   expect joined(map_with(repeated(10, [(1, 1), (2, 2)])))
     == [(Rect(2, 2, 3, 3), 9), (Rect(1, 1, 2, 2), 7)]
+}
+
+test "hot spots that meet at a corner are joined once their parent is solid" {
+  var map = map_with(repeated(12, [(0, 0), (1, 1)]) + [Point(1, 0)])
+  expect joined(map) == [(Rect(1, 1, 2, 2), 12), (Rect(0, 0, 1, 1), 9)]
+  map.add(Point(0, 1))
+  expect joined(map) == [(Rect(0, 0, 2, 2), 24)]
+}
+
+test "neighbors are still joined if their wide group falls short of the density" {
+  solid = repeated(12, [(0, 0), (1, 1)]) + repeated(1, [(1, 0), (0, 1)])
+  map = map_with(solid + repeated(7, [(2, 1), (3, 1)]))
+  expect map.bounds(Rect(0, 0, 4, 2)).lower == 38
+  expect joined(map) == [(Rect(1, 1, 4, 2), 25), (Rect(0, 0, 1, 1), 9)]
 }
 
 test "a group needn't fill its rectangle" {
@@ -112,12 +126,7 @@ test "huge counts are joined in the far corner of the largest region" {
 }
 
 test "each of five buttons gets one box, as in the README" {
-  var clicks = DensityMap(Rect(0, 0, 1024, 1024), node_budget: 5000), rng = random.new(1)
-  for _ in 0..200_000 {
-    button = rng.below(5)
-    clicks.add(Point(100 + 160 * button + rng.below(120), 700 + rng.below(40)))
-  }
-
+  clicks = map_of(screen, 5000, 16, button_clicks())
   expect unjoined(clicks, Density { points: 4 }).size == 2127
   expect joined(clicks, Density { points: 4 }) == [
     (Rect(580, 700, 700, 740), 38_772),
@@ -125,5 +134,15 @@ test "each of five buttons gets one box, as in the README" {
     (Rect(740, 700, 860, 740), 38_361),
     (Rect(100, 700, 220, 740), 38_216),
     (Rect(260, 700, 380, 740), 38_130),
+  ]
+}
+
+test "each of five buttons gets one box in a finer map too" {
+  expect joined(map_of(screen, 100_000, 16, button_clicks()), Density { points: 4 }) == [
+    (Rect(580, 700, 700, 740), 39_041),
+    (Rect(420, 700, 540, 740), 38_823),
+    (Rect(740, 700, 860, 740), 38_684),
+    (Rect(100, 700, 220, 740), 38_654),
+    (Rect(260, 700, 380, 740), 38_558),
   ]
 }

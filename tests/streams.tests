@@ -114,6 +114,15 @@ pub fn five_in_first_corner(budget: Int = 100) -> DensityMap {
 
 pub fn four_in_last_corner() -> DensityMap { small_map(List.filled(4, Point(3, 3))) }
 
+// The clicks in the README's example of joining.
+pub fn button_clicks() -> List<Point> {
+  var rng = random.new(1)
+  List.filled_by(200_000, _ => {
+    button = rng.below(5)
+    Point(100 + 160 * button + rng.below(120), 700 + rng.below(40))
+  })
+}
+
 pub fn doubled(take map: DensityMap, times: Int) -> DensityMap {
   for _ in 0..times { map.merge(map) }
   map
