@@ -1,6 +1,6 @@
 // Compares joining with a slow version, which tries every pair of hot spots.
 
-import densitymap { Density, DensityMap, HotSpot, Point, Rect }
+import densitymap { Cell, Density, DensityMap, HotSpot, Point, Rect }
 import random
 import ./streams { Few, WideStream, area, map_of, reloaded }
 
@@ -19,20 +19,48 @@ fn are_neighbors(a: Rect, b: Rect) -> Bool {
   (width == 0 and height > 0) or (height == 0 and width > 0)
 }
 
-fn group_boxes(take cells: List<Rect>) -> List<Rect> {
+fn is_inside(inner: Rect, outer: Rect) -> Bool { shared_area(inner, outer) == area(inner) }
+
+fn box_around(rects: [Rect]) -> Rect {
+  xs = (rects.map(rect => rect.x0) + rects.map(rect => rect.x1)).sorted()
+  ys = (rects.map(rect => rect.y0) + rects.map(rect => rect.y1)).sorted()
+  Rect(xs[0], ys[0], xs[xs.size - 1], ys[ys.size - 1])
+}
+
+fn is_solid(map: DensityMap, cell: Cell, hot_cells: [Rect], density: Density) -> Bool {
+  Rect { x0, y0, x1, y1 } = cell.rect
+  (x, y) = (x0 + (x1 - x0) / 2, y0 + (y1 - y0) / 2)
+  quarters = [Rect(x0, y0, x, y), Rect(x, y0, x1, y), Rect(x0, y, x, y1), Rect(x, y, x1, y1)]
+  cell.is_split
+    and is_hot(HotSpot { rect: cell.rect, guaranteed: cell.guaranteed }, density)
+    and quarters.any(quarter => hot_cells.has(quarter))
+    and quarters.all(quarter => area(quarter) == 0 or map.bounds(quarter).lower >= 1)
+}
+
+data Member { cell: Rect, reach: Rect }
+
+fn are_linked(a: Member, b: Member) -> Bool {
+  a.reach == b.reach or are_neighbors(a.reach, b.reach)
+}
+
+// With no solid cells, each cell's reach is itself.
+fn group_boxes(cells: [Rect], solids: [Rect]) -> List<Rect> {
+  var left = cells.map(cell => Member {
+    cell,
+    reach: solids.filter(solid => is_inside(cell, solid)).max_by(solid => area(solid)) else cell,
+  })
+
   var boxes = List<Rect>()
-  while cells.pop() is some(first) {
-    var group: List<Rect> = [first], at = 0
+  while left.pop() is some(first) {
+    var group: List<Member> = [first], at = 0
     while at < group.size {
       member = group[at]
-      group.extend(cells.filter(cell => are_neighbors(cell, member)))
-      cells.retain(cell => not are_neighbors(cell, member))
+      group.extend(left.filter(other => are_linked(other, member)))
+      left.retain(other => not are_linked(other, member))
       at += 1
     }
 
-    xs = (group.map(cell => cell.x0) + group.map(cell => cell.x1)).sorted()
-    ys = (group.map(cell => cell.y0) + group.map(cell => cell.y1)).sorted()
-    boxes.push(Rect(xs[0], ys[0], xs[xs.size - 1], ys[ys.size - 1]))
+    boxes.push(box_around(group.map(member => member.cell)))
   }
 
   boxes
@@ -52,8 +80,9 @@ fn is_hot(spot: HotSpot, density: Density) -> Bool {
 
 fn plainly_joined(map: DensityMap, density: Density) -> List<HotSpot> {
   cells = map.hot_spots(density).map(cell => cell.rect)
+  solids = map.cells().filter(cell => is_solid(map, cell, cells, density)).map(cell => cell.rect)
   var used = List<Rect>()
-  for box in in_order(map, group_boxes(cells)) {
+  for box in in_order(map, group_boxes(cells, []) + group_boxes(cells, solids)) {
     cuts_a_cell = cells.any(cell => 0 < shared_area(cell, box.rect) < area(cell))
     is_clear = used.all(earlier => shared_area(earlier, box.rect) == 0)
     if is_hot(box, density) and is_clear and not cuts_a_cell { used.push(box.rect) }
@@ -67,9 +96,7 @@ fn expect_joined_well(map: DensityMap, density: Density, points: [Point]) {
   expect spots == plainly_joined(map, density)
 
   // These must hold even if the plain version is wrong too.
-  for cell in map.hot_spots(density) {
-    expect spots.any(spot => shared_area(spot.rect, cell.rect) == area(cell.rect))
-  }
+  for cell in map.hot_spots(density) { expect spots.any(spot => is_inside(cell.rect, spot.rect)) }
 
   for at, spot in spots {
     expect is_hot(spot, density) and spot.guaranteed <= points.count(point => spot.rect.has(point))
@@ -108,6 +135,44 @@ test "tangled groups are joined as in the plain version, in merged and loaded ma
   expect_joined_well(map, density, early)
   map.merge(map_of(region, 600, 1, late))
   expect_joined_well(reloaded(map), density, early + late)
+}
+
+fn scattered(patch: Rect, per_unit: Int, edit rng: random.Rng) -> List<Point> {
+  Rect { x0, y0, x1, y1 } = patch
+  List.filled_by(
+    Int(area(patch)) * per_unit,
+    _ => Point(x0 + rng.below(x1 - x0), y0 + rng.below(y1 - y0)),
+  )
+}
+
+// Near the density, chance decides which cells are hot and which are solid.
+test "patchy crowds are joined as in the plain version" (seed: u32) {
+  var rng = random.new(seed), points = List<Point>()
+  region = Rect(0, 0, 1 + rng.below(24), 1 + rng.below(24))
+  for _ in 0..=rng.below(5) {
+    (x, y) = (rng.below(region.x1), rng.below(region.y1))
+    patch = Rect(x, y, x + 1 + rng.below(region.x1 - x), y + 1 + rng.below(region.y1 - y))
+    points += scattered(patch, 1 + rng.below(6), edit rng)
+  }
+
+  map = map_of(region, 1 + rng.below(600), 1 + rng.below(12), points)
+  expect_joined_well(map, Density { points: 1 + rng.below(5) }, points)
+}
+
+test "an even crowd of twice the density is one box, however fine the map" (seed: u32) {
+  set_time_limit(120s)
+  var rng = random.new(seed)
+  (x, y) = (rng.below(200), rng.below(200))
+  button = Rect(x, y, x + 20 + rng.below(20), y + 20 + rng.below(20))
+  density = Density { points: 3 + rng.below(4) }
+  clicks = scattered(button, 2 * density.points, edit rng)
+  for budget in [1000, 100_000] {
+    map = map_of(Rect(0, 0, 256, 256), budget, 16, clicks)
+
+    // Cells at its rim are only partly in the crowd.
+    core = Rect(x + 4, y + 4, button.x1 - 4, button.y1 - 4)
+    expect is_inside(core, map.joined_hot_spots(density)[0].rect)
+  }
 }
 
 test "hot spots are joined as in the plain version, in a region of any size" (
