@@ -23,7 +23,8 @@ These hold after any mix of adding, merging, saving and loading.
 16. A merge's time depends on the nodes, and not on the total or the threshold's rise. Loading takes time and memory in proportion to the bytes, whatever sizes they claim.
 17. Joining loses nothing: each hot spot that's listed without it lies wholly inside one that's returned.
 18. A joined hot spot's guaranteed count is the map's lower count for its rectangle, so at least that many points really landed there.
-19. A group of neighboring hot spots comes back as the smallest rectangle around it, unless that falls short of the density, cuts through a hot cell, or overlaps a hot spot that's listed before it. Each hot cell that's in no such rectangle comes back as it is.
+19. Each group of neighboring hot cells, and each wide group, offers the smallest rectangle around its hot cells. That comes back unless it falls short of the density, cuts through a hot cell, or overlaps a hot spot that's listed before it. Each hot cell that's in no such rectangle comes back as it is.
+20. Hot cells whose reaches are the same or are neighbors, and so on in turn, make a wide group. A hot cell's reach is the largest solid cell that it's in, or else itself. A split cell is solid if it meets the density, one of its quarters is a hot cell, and each of its quarters that has any area has a guaranteed count of at least 1.
 
 ## Other rules
 The owner has decided these:

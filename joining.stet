@@ -1,10 +1,10 @@
-// Puts one rectangle in the place of each group of neighboring hot spots, wherever it can.
+// Puts one rectangle in the place of each group of nearby hot spots, wherever it can.
 
 import ./geometry { Rect, around, encloses, overlaps }
 import ./hot_spots { Density, is_dense, meets, smallest_dense }
 import ./neighbors
 import ./quadtree { Node, count_enclosed }
-import ./rect_index { RectIndex }
+import ./rect_index { RectIndex, holds }
 
 // A rectangle, which needn't be a cell, and the points that are certainly in it.
 pub data HotSpot { rect: Rect, guaranteed: Int }
@@ -36,16 +36,64 @@ pub fn find(root: Node, density: Density) -> List<HotSpot> {
 
   cells = hot_spots.find(root, density)
     .map(cell => HotSpot { rect: cell.rect, guaranteed: cell.guaranteed })
-  ranked(cover(cells, ranked(dense_boxes(root, cells, density))))
+  cell_index = RectIndex(cells.map(cell => cell.rect))
+  boxes = dense_boxes(root, cells, cell_index, density)
+  ranked(cover(cells, cell_index, ranked(boxes)))
 }
 
-// The rectangle around each group of two or more cells, if it meets the density.
-fn dense_boxes(root: Node, cells: [HotSpot], density: Density) -> List<HotSpot> {
+spec fn indexes(index: RectIndex, cells: [HotSpot]) -> Bool {
+  every rect: Rect {
+    holds(index, rect) == any cell in cells { cell.rect == rect }
+  }
+}
+
+// Lists the reaches of a family's hot cells, and returns whether the node itself is a hot cell. A
+// hot cell's reach is the largest solid cell that it's in, or else itself.
+fn list_reaches(node: Node, density: Density, edit reaches: List<Rect>) -> Bool {
+  found_before = reaches.size
+  var has_hot_quarter = false
+  for child in node.children {
+    if list_reaches(child, density, edit reaches) { has_hot_quarter = true }
+  }
+
+  if not is_dense(node.weight, node.tile, density) { return false }
+  is_hot_cell = reaches.size == found_before
+  is_solid =
+    has_hot_quarter and node.children.all(child => child.weight >= 1 or child.tile.is_empty())
+  if is_hot_cell or is_solid {
+    reaches.truncate(found_before)
+    reaches.push(node.tile)
+  }
+
+  is_hot_cell
+}
+
+// Groups the hot cells whose reaches are the same or are neighbors, and so on in turn. That keeps a
+// crowd together where some of its cells fall short by chance.
+fn wide_groups(root: Node, cell_index: RectIndex, density: Density) -> List<List<Rect>> {
+  claim every group in result {
+    every cell in group { holds(cell_index, cell) }
+  }
+
+  var reaches = List<Rect>()
+  _ = list_reaches(root, density, edit reaches)
+  neighbors.groups(reaches).map(group => group.flat_map(reach => cell_index.overlapping(reach)))
+}
+
+// The rectangle around each group or wide group of two or more cells, if it meets the density.
+fn dense_boxes(
+  root: Node,
+  cells: [HotSpot],
+  cell_index: RectIndex,
+  density: Density,
+) -> List<HotSpot> {
   proved require every cell in cells { encloses(root.tile, cell.rect) and not cell.rect.is_empty() }
+  proved require indexes(cell_index, cells)
   claim every box in result { is_hot(box, root, density) }
 
+  groups = neighbors.groups(cells.map(cell => cell.rect)) + wide_groups(root, cell_index, density)
   var boxes = List<HotSpot>()
-  for group in neighbors.groups(cells.map(cell => cell.rect)) {
+  for group in groups {
     if group.size < 2 { continue }
     rect = around(group)
     guaranteed = root.bounds(rect).lower
@@ -78,8 +126,8 @@ spec fn is_obstructed(
 
 // Takes each box in turn, unless it overlaps one that's taken or cuts through a cell. Then it takes
 // the cells that are in none of those.
-fn cover(cells: [HotSpot], boxes: [HotSpot]) -> List<HotSpot> {
-  proved require are_apart(cells)
+fn cover(cells: [HotSpot], cell_index: RectIndex, boxes: [HotSpot]) -> List<HotSpot> {
+  proved require are_apart(cells), indexes(cell_index, cells)
   claim are_apart(result)
   claim every spot in result { cells.has(spot) or boxes.has(spot) }
   claim every cell in cells {
@@ -91,7 +139,6 @@ fn cover(cells: [HotSpot], boxes: [HotSpot]) -> List<HotSpot> {
     result.has(box) or is_obstructed(box, cells, boxes[..at], result)
   }
 
-  cell_index = RectIndex(cells.map(cell => cell.rect))
   box_index = RectIndex(boxes.map(box => box.rect))
   var taken = List<HotSpot>(), overlapped = Set<Rect>()
   for at, box in boxes {

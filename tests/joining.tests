@@ -104,17 +104,10 @@ test "of two rectangles that overlap, the one with the larger count is used" {
   ]
 }
 
-test "a group stays in its cells if its rectangle would cut through a hot cell" {
+test "a large hot cell is joined to the small ones in its solid parent" {
   map = map_with(repeated(12, [(0, 0)]) + repeated(10, bend) + repeated(4, [(3, 3)]), split_at: 4)
   expect joined(map, Density { points: 2 }) == [(Rect(0, 0, 3, 3), 46)]
-  expect joined(map, Density { points: 1 }) == [
-    (Rect(0, 0, 1, 1), 10),
-    (Rect(1, 0, 2, 1), 10),
-    (Rect(0, 1, 1, 2), 10),
-    (Rect(2, 0, 3, 1), 6),
-    (Rect(0, 2, 1, 3), 6),
-    (Rect(2, 2, 4, 4), 4),
-  ]
+  expect joined(map, Density { points: 1 }) == [(Rect(0, 0, 4, 4), 62)]
 }
 
 test "huge counts are joined in the far corner of the largest region" {
