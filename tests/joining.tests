@@ -1,4 +1,5 @@
 import densitymap { Density, DensityMap, Point, Rect }
+import random
 import ./streams { button_clicks, doubled, map_of, reloaded }
 
 const five = Density { points: 5 }
@@ -110,6 +111,21 @@ test "a large hot cell is joined to the small ones in its solid parent" {
   expect joined(map, Density { points: 1 }) == [(Rect(0, 0, 4, 4), 62)]
 }
 
+test "a hot cell that a group's rectangle would cut is in the same box" {
+  points = repeated(25, [(1, 0)]) + repeated(4, [(0, 3)]) + repeated(15, [(3, 2)])
+  map = map_with(points + repeated(4, [(2, 0)]), split_at: 4)
+  expect unjoined(map, Density { points: 1 }).has((Rect(0, 2, 2, 4), 4))
+  expect joined(map, Density { points: 1 }) == [(Rect(0, 0, 4, 4), 44)]
+}
+
+test "a rectangle grows to take in a hot cell that it cuts, and is counted as grown" {
+  // The bend's rectangle is (2, 2, 5, 5). It cuts the speck's cell, which is in no solid one.
+  sides = repeated(12, bend.map(((x, y)) => (x + 2, y + 2)))
+  map = map_with(repeated(12, [(5, 5)]) + sides, split_at: 4)
+  expect unjoined(map, Density { points: 1 }).has((Rect(4, 4, 6, 6), 4))
+  expect joined(map, Density { points: 1 }) == [(Rect(2, 2, 6, 6), 52)]
+}
+
 test "huge counts are joined in the far corner of the largest region" {
   (least, most) = (Int.min_value(), Int.max_value())
   points = repeated(100, [(least, most - 1), (least, most - 2), (least, most - 3)])
@@ -138,4 +154,26 @@ test "each of five buttons gets one box in a finer map too" {
     (Rect(100, 700, 220, 740), 38_654),
     (Rect(260, 700, 380, 740), 38_558),
   ]
+}
+
+fn round_crowd(seed: u32) -> DensityMap {
+  var map = DensityMap(screen, node_budget: 5000), rng = random.new(seed)
+  for _ in 0..20_000 {
+    x = 400 + rng.below(60) + rng.below(60) + rng.below(60)
+    y = 400 + rng.below(60) + rng.below(60) + rng.below(60)
+    map.add(Point(x, y))
+  }
+
+  map
+}
+
+test "a round crowd with a speck at its rim gets one box" {
+  expect joined(round_crowd(1), Density { points: 1 }) == [(Rect(440, 440, 536, 536), 15_210)]
+}
+
+test "a round crowd's box has most of its points, wherever the specks fall" {
+  set_time_limit(120s)
+  for seed in 1..=100 {
+    expect joined(round_crowd(u32(seed)), Density { points: 1 })[0].1 > 14_000
+  }
 }
