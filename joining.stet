@@ -113,15 +113,8 @@ fn ranked(take spots: List<HotSpot>) -> List<HotSpot> {
   spots
 }
 
-spec fn is_obstructed(
-  box: HotSpot,
-  cells: [HotSpot],
-  earlier: [HotSpot],
-  taken: [HotSpot],
-) -> Bool {
-  (any cell in cells {
-    overlaps(box.rect, cell.rect) and not encloses(box.rect, cell.rect)
-  }) or any other in earlier { taken.has(other) and overlaps(box.rect, other.rect) }
+spec fn is_obstructed(box: HotSpot, earlier: [HotSpot], taken: [HotSpot]) -> Bool {
+  any other in earlier { taken.has(other) and overlaps(box.rect, other.rect) }
 }
 
 // Takes each box in turn, unless it overlaps one that's taken or cuts through a cell. Then it takes
@@ -134,9 +127,9 @@ fn cover(cells: [HotSpot], cell_index: RectIndex, boxes: [HotSpot]) -> List<HotS
     any spot in result { encloses(spot.rect, cell.rect) }
   }
 
-  // No box is left out without need.
+  // A box only ever gives way to an earlier box.
   claim every at, box in boxes {
-    result.has(box) or is_obstructed(box, cells, boxes[..at], result)
+    result.has(box) or is_obstructed(box, boxes[..at], result)
   }
 
   box_index = RectIndex(boxes.map(box => box.rect))
@@ -144,7 +137,7 @@ fn cover(cells: [HotSpot], cell_index: RectIndex, boxes: [HotSpot]) -> List<HotS
   for at, box in boxes {
     invariant are_apart(taken) and every spot in taken { boxes[..at].has(spot) }
     invariant every done in 0..at {
-      taken.has(boxes[done]) or is_obstructed(boxes[done], cells, boxes[..done], taken)
+      taken.has(boxes[done]) or is_obstructed(boxes[done], boxes[..done], taken)
     }
 
     invariant every spot in taken {

@@ -78,14 +78,25 @@ fn is_hot(spot: HotSpot, density: Density) -> Bool {
   area(spot.rect) <= i128(spot.guaranteed) * density.per_area / density.points
 }
 
+fn grown(start: Rect, cells: [Rect]) -> Rect {
+  var box = start
+  while cells.first_where(cell => 0 < shared_area(cell, box) < area(cell)) is some(cut) {
+    box = box_around([box, cut])
+  }
+
+  box
+}
+
 fn plainly_joined(map: DensityMap, density: Density) -> List<HotSpot> {
   cells = map.hot_spots(density).map(cell => cell.rect)
   solids = map.cells().filter(cell => is_solid(map, cell, cells, density)).map(cell => cell.rect)
+  offers = in_order(map, group_boxes(cells, []) + group_boxes(cells, solids))
+    .map(box => if is_hot(box, density) { grown(box.rect, cells) } else { box.rect })
+
   var used = List<Rect>()
-  for box in in_order(map, group_boxes(cells, []) + group_boxes(cells, solids)) {
-    cuts_a_cell = cells.any(cell => 0 < shared_area(cell, box.rect) < area(cell))
+  for box in in_order(map, offers) {
     is_clear = used.all(earlier => shared_area(earlier, box.rect) == 0)
-    if is_hot(box, density) and is_clear and not cuts_a_cell { used.push(box.rect) }
+    if is_hot(box, density) and is_clear { used.push(box.rect) }
   }
 
   in_order(map, used + cells.filter(cell => used.all(box => shared_area(box, cell) == 0)))
@@ -135,6 +146,34 @@ test "tangled groups are joined as in the plain version, in merged and loaded ma
   expect_joined_well(map, density, early)
   map.merge(map_of(region, 600, 1, late))
   expect_joined_well(reloaded(map), density, early + late)
+}
+
+// Gives points to some cells of a square, of all sizes, and leaves the others empty.
+fn add_mosaic(edit map: DensityMap, edit points: List<Point>, square: Rect, edit rng: random.Rng) {
+  Rect { x0, y0, x1, .. } = square
+  half = (x1 - x0) / 2
+  if half >= 8 or (half >= 1 and rng.below(5) > 0) {
+    for (x, y) in [(x0, y0), (x0 + half, y0), (x0, y0 + half), (x0 + half, y0 + half)] {
+      add_mosaic(edit map, edit points, Rect(x, y, x + half, y + half), edit rng)
+    }
+  } else if rng.below(5) < 2 {
+    count = 1 + rng.below(map.split_at)
+    while map.bounds(square).lower < count {
+      map.add(Point(x0, y0))
+      points.push(Point(x0, y0))
+    }
+  }
+}
+
+// A group of small cells often cuts a larger one, and may then grow too thin, or into another.
+test "hot cells of mixed sizes are joined as in the plain version" (seed: u32) {
+  set_time_limit(120s)
+  var rng = random.new(seed), points = List<Point>()
+  var map = DensityMap(Rect(0, 0, 32, 32), node_budget: 2000, split_at: 1 + rng.below(8))
+  add_mosaic(edit map, edit points, map.region(), edit rng)
+  for per_area in [2, 4, 64] {
+    expect_joined_well(map, Density { points: map.split_at, per_area }, points)
+  }
 }
 
 fn scattered(patch: Rect, per_unit: Int, edit rng: random.Rng) -> List<Point> {
