@@ -1,7 +1,7 @@
 # Notes
 
 ## Open questions about the spec
-- **What comes back for a group that can't be one hot spot?** The ticket joins a group "wherever it can", and doesn't lift rule 4. But the rectangle around a group may fall short of the density, or overlap another. So rule 19 says when it's used, and otherwise the group stays in its cells. A rectangle may take in another group's cells whole, or else one speck in its corner would leave a large crowd in crumbs. The alternatives are to cover such a group with several rectangles, to put one around groups that overlap, or to lift rule 4 for joined hot spots.
+None.
 
 ## Rules that must always hold
 These hold after any mix of adding, merging, saving and loading.
@@ -23,7 +23,7 @@ These hold after any mix of adding, merging, saving and loading.
 16. A merge's time depends on the nodes, and not on the total or the threshold's rise. Loading takes time and memory in proportion to the bytes, whatever sizes they claim.
 17. Joining loses nothing: each hot spot that's listed without it lies wholly inside one that's returned.
 18. A joined hot spot's guaranteed count is the map's lower count for its rectangle, so at least that many points really landed there.
-19. Each group of neighboring hot cells, and each wide group, offers the smallest rectangle around its hot cells. That comes back unless it falls short of the density, cuts through a hot cell, or overlaps a hot spot that's listed before it. Each hot cell that's in no such rectangle comes back as it is.
+19. Each group of neighboring hot cells, and each wide group, offers the smallest rectangle around its hot cells. If that meets the density but cuts a hot cell, it grows to the smallest rectangle around it that cuts none, and is counted, judged and ordered as grown. It comes back unless it falls short of the density, or overlaps a hot spot that's listed before it. Each hot cell that's in no such rectangle comes back as it is.
 20. Hot cells whose reaches are the same or are neighbors, and so on in turn, make a wide group. A hot cell's reach is the largest solid cell that it's in, or else itself. A split cell is solid if it meets the density, one of its quarters is a hot cell, and each of its quarters that has any area has a guaranteed count of at least 1.
 
 ## Other rules
@@ -32,6 +32,7 @@ The owner has decided these:
 - The region may be any rectangle. Cells have its shape, to within one unit.
 - A density is points per area, and is given with each query.
 - Of nested dense cells, the smallest is the hot spot, though at a low density a stray point can then hide a small crowd.
+- A group that can't be one hot spot stays in its cells.
 - When the budget can't refine every crowd, the heaviest get the detail, however small their lead.
 - A raster of more than 2^28 pixels is refused, unless the caller passes another `max_pixels`.
 - Loading refuses a total over 2^62, since a forged one near 2^63 would make a later `add` overflow.

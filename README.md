@@ -90,18 +90,15 @@ The cells that `hot_spots` lists are the *hot cells*, and they're grouped in two
 - Two cells are neighbors when they share a stretch of edge, and not just a corner. Hot cells that are neighbors, and their neighbors in turn, make a *group*.
 - A *wide group* keeps a crowd together where some of its cells fall a little short by chance. A split cell is *solid* if it meets the density, one of its quarters is a hot cell, and each of its quarters that has any area has a guaranteed count of at least 1. A hot cell's *reach* is the largest solid cell that it's in, or else itself. Hot cells whose reaches are the same or are neighbors, and so on in turn, make a wide group.
 
-Each group of either kind offers the smallest rectangle around its hot cells. Its guaranteed count is `bounds(rect).lower`, which may be more than its cells add up to. The largest count comes first, and a tie goes to the lower `y0`, and then the lower `x0`.
+Each group of either kind offers the smallest rectangle around its hot cells. If that meets the density but cuts a hot cell, it grows to the smallest rectangle around it that cuts none. Its guaranteed count is `bounds(rect).lower`, which may be more than its cells add up to. The largest count comes first, and a tie goes to the lower `y0`, and then the lower `x0`.
 
 **Crowds that are only about a cell apart may share a box,** since a solid cell can span the gap between them. The cell is one of the size of their hot cells, so the gap can be wider where those are large.
 
-**Not every group can be joined,** since each hot spot still meets the density, and no two overlap. A group's rectangle is left out if it:
-- falls short of the density, as it may around a thin diagonal line,
-- cuts through a hot cell of another group, or
+**Not every group can be joined,** since each hot spot still meets the density, and no two overlap. A rectangle is left out if it:
+- falls short of the density, before or after it grows, as it may around a thin diagonal line, or
 - overlaps a rectangle that's listed before it.
 
 A hot cell that's in no listed rectangle comes back as it is. One that's inside another group's rectangle, like a dot in a ring, is part of that hot spot.
-
-So an ordinary round crowd can stay in hundreds of cells, if its rectangle cuts one at its rim.
 
 Joining 120,000 hot spots took 0.1 to 0.5 s, depending on their layout. Joining 17 million took 50 s, and under 6 GB with the map.
 

@@ -447,10 +447,10 @@ pub fn DensityMap.hot_spots(self, density: Density) -> List<Cell> {
   hot_spots.find(@root, density)
 }
 
-// Lists the hot spots with each group joined into the smallest rectangle around it, largest
-// guaranteed count first. README.md says how cells are grouped. A rectangle is left out if it falls
-// short of the density, cuts through a hot cell or overlaps an earlier one. A cell that's in no
-// rectangle is listed as it is.
+// Lists the hot spots with each group joined into the smallest rectangle around it that cuts no hot
+// cell, largest guaranteed count first. README.md says how cells are grouped. A rectangle is left
+// out if it falls short of the density or overlaps an earlier one. A cell that's in no rectangle is
+// listed as it is.
 pub fn DensityMap.joined_hot_spots(self, density: Density) -> List<HotSpot> {
   // Nothing is lost.
   claim every cell in hot_spots.smallest_dense(@root, density) {

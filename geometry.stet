@@ -31,6 +31,9 @@ pub fn overlaps(a: Rect, b: Rect) -> Bool {
   max(a.x0, b.x0) < min(a.x1, b.x1) and max(a.y0, b.y0) < min(a.y1, b.y1)
 }
 
+// Whether `view` has some of `rect`, but not all of it.
+pub fn cuts(view: Rect, rect: Rect) -> Bool { overlaps(view, rect) and not encloses(view, rect) }
+
 // The code and its claims both use `encloses` and `overlaps`, so these say what they mean in
 // points.
 pub proof fn enclosing_has_every_point(outer: Rect, inner: Rect, point: Point) {

@@ -1,10 +1,10 @@
 // Puts one rectangle in the place of each group of nearby hot spots, wherever it can.
 
-import ./geometry { Rect, around, encloses, overlaps }
+import ./geometry { Rect, Tile, around, encloses, overlaps }
 import ./hot_spots { Density, is_dense, meets, smallest_dense }
 import ./neighbors
 import ./quadtree { Node, count_enclosed }
-import ./rect_index { RectIndex, holds }
+import ./rect_index { RectIndex, cuts_none, holds }
 
 // A rectangle, which needn't be a cell, and the points that are certainly in it.
 pub data HotSpot { rect: Rect, guaranteed: Int }
@@ -80,7 +80,13 @@ fn wide_groups(root: Node, cell_index: RectIndex, density: Density) -> List<List
   neighbors.groups(reaches).map(group => group.flat_map(reach => cell_index.overlapping(reach)))
 }
 
-// The rectangle around each group or wide group of two or more cells, if it meets the density.
+fn hot_spot_at(root: Node, tile: Tile, density: Density) -> HotSpot? {
+  guaranteed = root.bounds(tile).lower
+  if is_dense(guaranteed, tile, density) { HotSpot { rect: tile, guaranteed } } else { none }
+}
+
+// The rectangle around each group or wide group of two or more cells, grown until it cuts no cell.
+// It has to meet the density both before and after it grows.
 fn dense_boxes(
   root: Node,
   cells: [HotSpot],
@@ -89,15 +95,21 @@ fn dense_boxes(
 ) -> List<HotSpot> {
   proved require every cell in cells { encloses(root.tile, cell.rect) and not cell.rect.is_empty() }
   proved require indexes(cell_index, cells)
-  claim every box in result { is_hot(box, root, density) }
+  claim every box in result {
+    is_hot(box, root, density) and cuts_none(box.rect, cell_index)
+  }
 
   groups = neighbors.groups(cells.map(cell => cell.rect)) + wide_groups(root, cell_index, density)
   var boxes = List<HotSpot>()
   for group in groups {
     if group.size < 2 { continue }
-    rect = around(group)
-    guaranteed = root.bounds(rect).lower
-    if is_dense(guaranteed, rect, density) { boxes.push(HotSpot { rect, guaranteed }) }
+    offer = hot_spot_at(root, around(group), density) else continue
+    grown = cell_index.grown(offer.rect)
+    if grown == offer.rect {
+      boxes.push(offer)
+    } else if hot_spot_at(root, grown, density) is some(box) {
+      boxes.push(box)
+    }
   }
 
   boxes
@@ -117,10 +129,11 @@ spec fn is_obstructed(box: HotSpot, earlier: [HotSpot], taken: [HotSpot]) -> Boo
   any other in earlier { taken.has(other) and overlaps(box.rect, other.rect) }
 }
 
-// Takes each box in turn, unless it overlaps one that's taken or cuts through a cell. Then it takes
-// the cells that are in none of those.
+// Takes each box in turn, unless it overlaps one that's taken. Then it takes the cells that are in
+// none of those.
 fn cover(cells: [HotSpot], cell_index: RectIndex, boxes: [HotSpot]) -> List<HotSpot> {
   proved require are_apart(cells), indexes(cell_index, cells)
+  proved require every box in boxes { cuts_none(box.rect, cell_index) }
   claim are_apart(result)
   claim every spot in result { cells.has(spot) or boxes.has(spot) }
   claim every cell in cells {
@@ -128,9 +141,7 @@ fn cover(cells: [HotSpot], cell_index: RectIndex, boxes: [HotSpot]) -> List<HotS
   }
 
   // A box only ever gives way to an earlier box.
-  claim every at, box in boxes {
-    result.has(box) or is_obstructed(box, boxes[..at], result)
-  }
+  claim every at, box in boxes { result.has(box) or is_obstructed(box, boxes[..at], result) }
 
   box_index = RectIndex(boxes.map(box => box.rect))
   var taken = List<HotSpot>(), overlapped = Set<Rect>()
@@ -161,12 +172,9 @@ fn cover(cells: [HotSpot], cell_index: RectIndex, boxes: [HotSpot]) -> List<HotS
     }
 
     if overlapped.has(box.rect) { continue }
-    reached = cell_index.overlapping(box.rect)
-    if reached.all(cell => encloses(box.rect, cell)) {
-      taken.push(box)
-      overlapped.extend(reached)
-      overlapped.extend(box_index.overlapping(box.rect))
-    }
+    taken.push(box)
+    overlapped.extend(cell_index.overlapping(box.rect))
+    overlapped.extend(box_index.overlapping(box.rect))
   }
 
   taken + cells.filter(cell => not overlapped.has(cell.rect))

@@ -1,6 +1,6 @@
 // Finds which of many rectangles overlap another, without trying them all.
 
-import ./geometry { Rect, around, encloses, overlaps }
+import ./geometry { Rect, around, cuts, encloses, overlaps }
 
 // A leaf has a few rectangles, and any other node has two halves.
 pub type RectIndex { box: Rect, rects: List<Rect> = [], halves: List<RectIndex> = [] }
@@ -57,4 +57,46 @@ fn RectIndex.collect(self, view: Rect, edit found: List<Rect>) {
   }
 
   for half in @halves { half.collect(view, edit found) }
+}
+
+pub spec fn cuts_none(view: Rect, index: RectIndex) -> Bool {
+  every rect: Rect {
+    if holds(index, rect) { not cuts(view, rect) }
+  }
+}
+
+// Whether `after` is around `before`, and inside each rectangle around `before` that cuts none.
+spec fn is_needed_growth(after: Rect, before: Rect, index: RectIndex) -> Bool {
+  encloses(after, before) and every other: Rect {
+    if encloses(other, before) and cuts_none(other, index) { encloses(other, after) }
+  }
+}
+
+// The smallest rectangle around `view` that cuts none of the indexed ones.
+pub fn RectIndex.grown(self, view: Rect) -> Rect {
+  claim cuts_none(result, self) and is_needed_growth(result, view, self)
+
+  var box = view
+  loop {
+    invariant is_needed_growth(box, view, self)
+
+    wider = @widened(box)
+    if wider == box { return box }
+    box = wider
+  }
+}
+
+// Takes in each rectangle that the view cuts, which may leave it cutting one that it has passed.
+fn RectIndex.widened(self, view: Rect) -> Rect {
+  claim is_needed_growth(result, view, self)
+  claim if result == view { cuts_none(view, self) }
+
+  if not cuts(view, @box) { return view }
+  var box = view
+  for rect in @rects {
+    if cuts(box, rect) { box = around([box, rect]) }
+  }
+
+  for half in @halves { box = half.widened(box) }
+  box
 }

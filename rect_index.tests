@@ -15,3 +15,9 @@ test "an index finds each rectangle that overlaps the view, and no other" (seed:
     expect found.size == expected.size and Set.of(found) == Set.of(expected)
   }
 }
+
+test "a view grows over each rectangle that it comes to cut, and none that it only touches" {
+  index = RectIndex([Rect(8, 0, 9, 9), Rect(-4, 3, 1, 8), Rect(2, 2, 8, 4)])
+  expect index.grown(Rect(0, 0, 3, 3)) == Rect(-4, 0, 8, 8)
+  expect index.grown(Rect(0, 0, 3, 2)) == Rect(0, 0, 3, 2)
+}
