@@ -43,6 +43,7 @@ These are the package's own choices:
 - Families that tie for lightest all fold together, each by one level, though a split needs the room of only one.
 - A split takes four nodes, so a budget under 5 leaves the region as one cell.
 - Hot spots are ordered by a rounded density, so two that agree to about 15 digits may come in either order.
+- Of two offered rectangles with the same count, `y0` and `x0`, the one with the lower `y1` is taken.
 - A raster's first row and column are at the view's lowest y and x.
 - A map that adding has taken past 10^18 points still saves and loads, but every merge with it is refused, even of an empty map.
 - Loading judges a map as it stands. It doesn't ask whether some stream could have led there.

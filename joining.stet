@@ -121,7 +121,8 @@ fn ranked(take spots: List<HotSpot>) -> List<HotSpot> {
   claim if are_apart(old spots) { are_apart(result) }
   claim every at in 1..result.size { not comes_before(result[at], result[at - 1]) }
 
-  spots.sort_by(spot => (-spot.guaranteed, spot.rect.y0, spot.rect.x0))
+  // Two offered boxes can have the same count and the same first corner.
+  spots.sort_by(spot => (-spot.guaranteed, spot.rect.y0, spot.rect.x0, spot.rect.y1))
   spots
 }
 

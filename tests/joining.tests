@@ -126,6 +126,35 @@ test "a rectangle grows to take in a hot cell that it cuts, and is counted as gr
   expect joined(map, Density { points: 1 }) == [(Rect(2, 2, 6, 6), 52)]
 }
 
+test "of two rectangles with the same count and first corner, the one that ends at the lower y is used" {
+  // Two bends wrap the large cell's corner, and each grows to take it in.
+  picture = [
+    "....      ",
+    ".... #####",
+    ".... #    ",
+    ".... # #  ",
+    "     # #  ",
+    "   ### #  ",
+    "       #  ",
+    "   #####  ",
+  ]
+
+  var map = map_of(Rect(0, 0, 32, 32), 1000, 2, repeated(7, [(4, 4)]))
+  for y, row in picture {
+    for x, mark in row.bytes {
+      unit = Rect(4 + x, 4 + y, 5 + x, 5 + y)
+      while mark == '#' and map.bounds(unit).lower == 0 { map.add(Point(unit.x0, unit.y0)) }
+    }
+  }
+
+  (wide, tall) = (Rect(4, 4, 14, 10), Rect(4, 4, 12, 12))
+  while map.bounds(wide).lower < map.bounds(tall).lower { map.add(Point(13, 5)) }
+  low = Density { points: 1, per_area: 16 }
+  expect joined(map, low)[0] == (wide, map.bounds(tall).lower)
+  map.add(Point(11, 11))
+  expect joined(map, low)[0].0 == tall
+}
+
 test "huge counts are joined in the far corner of the largest region" {
   (least, most) = (Int.min_value(), Int.max_value())
   points = repeated(100, [(least, most - 1), (least, most - 2), (least, most - 3)])

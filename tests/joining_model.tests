@@ -69,6 +69,7 @@ fn group_boxes(cells: [Rect], solids: [Rect]) -> List<Rect> {
 fn in_order(map: DensityMap, rects: [Rect]) -> List<HotSpot> {
   rects
     .map(rect => HotSpot { rect, guaranteed: map.bounds(rect).lower })
+    .sorted_by(spot => spot.rect.y1)
     .sorted_by(spot => spot.rect.x0)
     .sorted_by(spot => spot.rect.y0)
     .sorted_by(spot => -spot.guaranteed)
