@@ -50,10 +50,19 @@ pub proof fn overlapping_shares_a_point(a: Rect, b: Rect, point: Point) {
   claim if a.has(point) and b.has(point) { overlaps(a, b) }
 }
 
+// Whether each side of a box is in line with that side of one of the rectangles.
+pub spec fn has_sides_from(box: Rect, rects: [Rect]) -> Bool {
+  (any rect in rects { rect.x0 == box.x0 })
+    and (any rect in rects { rect.y0 == box.y0 })
+    and (any rect in rects { rect.x1 == box.x1 })
+    and (any rect in rects { rect.y1 == box.y1 })
+}
+
 // The smallest rectangle that encloses them all.
 pub fn around(rects: [Rect]) -> Rect {
   proved require not rects.is_empty()
   claim every rect in rects { encloses(result, rect) }
+  claim has_sides_from(result, rects)
   claim every other: Rect {
     if every rect in rects { encloses(other, rect) } { encloses(other, result) }
   }

@@ -1,7 +1,8 @@
 // Puts one rectangle in the place of each group of nearby hot spots, wherever it can.
 
-import ./geometry { Rect, Tile, around, encloses, overlaps }
+import ./geometry { Rect, around, encloses, overlaps }
 import ./hot_spots { Density, is_dense, meets, smallest_dense }
+import ./lower_counts
 import ./neighbors
 import ./quadtree { Node, count_enclosed }
 import ./rect_index { RectIndex, cuts_none, holds }
@@ -80,9 +81,18 @@ fn wide_groups(root: Node, cell_index: RectIndex, density: Density) -> List<List
   neighbors.groups(reaches).map(group => group.flat_map(reach => cell_index.overlapping(reach)))
 }
 
-fn hot_spot_at(root: Node, tile: Tile, density: Density) -> HotSpot? {
-  guaranteed = root.bounds(tile).lower
-  if is_dense(guaranteed, tile, density) { HotSpot { rect: tile, guaranteed } } else { none }
+// Those of the rectangles that meet the density, each once.
+fn hot_among(root: Node, rects: [Rect], density: Density) -> List<HotSpot> {
+  proved require every rect in rects { encloses(root.tile, rect) and not rect.is_empty() }
+  claim every spot in result { rects.has(spot.rect) and is_hot(spot, root, density) }
+
+  var spots = List<HotSpot>()
+  for (rect, guaranteed) in lower_counts.of_all(root, rects) {
+    proof quadtree.whole_families(root, rect)
+    if is_dense(guaranteed, rect, density) { spots.push(HotSpot { rect, guaranteed }) }
+  }
+
+  spots
 }
 
 // The rectangle around each group or wide group of two or more cells, grown until it cuts no cell.
@@ -100,19 +110,9 @@ fn dense_boxes(
   }
 
   groups = neighbors.groups(cells.map(cell => cell.rect)) + wide_groups(root, cell_index, density)
-  var boxes = List<HotSpot>()
-  for group in groups {
-    if group.size < 2 { continue }
-    offer = hot_spot_at(root, around(group), density) else continue
-    grown = cell_index.grown(offer.rect)
-    if grown == offer.rect {
-      boxes.push(offer)
-    } else if hot_spot_at(root, grown, density) is some(box) {
-      boxes.push(box)
-    }
-  }
-
-  boxes
+  offers = groups.filter_map(group => if group.size >= 2 { around(group) } else { none })
+  grown = hot_among(root, offers, density).map(offer => cell_index.grown(offer.rect))
+  hot_among(root, grown, density)
 }
 
 fn ranked(take spots: List<HotSpot>) -> List<HotSpot> {

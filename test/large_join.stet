@@ -21,8 +21,8 @@ fn filled(
   map
 }
 
-fn join(name: Str, map: DensityMap, from: Int, to: Int) -> List<HotSpot> {
-  density = Density { points: 1 }
+fn join(name: Str, map: DensityMap, from: Int, to: Int, per_area: Int = 1) -> List<HotSpot> {
+  density = Density { points: 1, per_area }
   start = Clock.monotonic()
   spots = map.joined_hot_spots(density)
   elapsed = Clock.monotonic() - start
@@ -58,7 +58,43 @@ fn many_groups() {
   _ = join("a column of pairs", filled(deep, column, 20, (_, y) => y % 2 == 0), 120_000, 60_000)
 }
 
+// Adds points at a cell's first corner until that cell is sure of one.
+fn mark(edit map: DensityMap, x: Int, y: Int, side: Int = 1) {
+  while map.bounds(Rect(x, y, x + side, y + side)).lower == 0 { map.add(Point(x, y)) }
+}
+
+const huge_side = 1 << 29
+
+// Each bend wraps the far corner of one huge hot cell, so its rectangle grows to take that in.
+fn bends_around_corner(bends: Int) -> DensityMap {
+  corner = 2 * huge_side
+  var map = DensityMap(Rect(0, 0, 2 * corner, 2 * corner), node_budget: 4_000_000, split_at: 2)
+  mark(edit map, huge_side, huge_side, huge_side)
+  for bend in 1..=bends {
+    far = corner + 2 * bend
+    for along in corner - 1..=far {
+      mark(edit map, far, along)
+      mark(edit map, along, far)
+    }
+  }
+
+  map
+}
+
+fn growing_groups() {
+  _ = join("bends that grow", bends_around_corner(230), 106_951, 1, per_area: 1 << 62)
+
+  // The edge of every grown rectangle cuts the larger cells around each of these specks.
+  var map = bends_around_corner(130)
+  for speck in 0..66_000 {
+    mark(edit map, 2 * huge_side + 264, huge_side + 8000 * speck)
+  }
+
+  _ = join("bends that grow past specks", map, 100_451, 66_001, per_area: 1 << 62)
+}
+
 fn main() {
   one_block()
   many_groups()
+  growing_groups()
 }
