@@ -46,7 +46,37 @@ fn many_points() {
   if map.total() != 5 << 57 or elapsed >= 1s { fail Mismatch { what: "doubling" } }
 }
 
+fn storm(edit rng: random.Rng) -> DensityMap {
+  var map = DensityMap(Rect(0, 0, side, side), node_budget: 1000)
+  (x, y) = (rng.below(1_000_000), rng.below(1_000_000))
+  for _ in 0..2000 { map.add(Point(x + rng.below(2000), y + rng.below(2000))) }
+  map
+}
+
+fn many_periods() {
+  var month = DensityMap(Rect(0, 0, side, side), budget), rng = random.new(1), elapsed = 0s
+  for done in 0..8640 {
+    period = storm(edit rng)
+    start = Clock.monotonic()
+    month.merge(period)
+    elapsed += Clock.monotonic() - start
+    if elapsed > 30s {
+      fail Mismatch { what: "the time for a month, after {done} periods" }
+    }
+  }
+
+  Console.print("merge a month: {elapsed}")
+  if (month.total(), month.node_count, month.split_threshold) != (17_280_000, 998_937, 45) {
+    fail Mismatch { what: "the month's counts" }
+  }
+
+  if not month.to_bytes().ends_with([0xA2, 0xC8, 0x15, 0x90]) {
+    fail Mismatch { what: "the month's bytes" }
+  }
+}
+
 fn main() {
   many_nodes()
   many_points()
+  many_periods()
 }
