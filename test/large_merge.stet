@@ -75,8 +75,48 @@ fn many_periods() {
   }
 }
 
+// It may be empty, one heavy cell, a deep crowd or a wide scatter.
+fn any_small_map(edit rng: random.Rng) -> DensityMap {
+  var map = DensityMap(Rect(0, 0, side, side), 1 << rng.below(9), split_at: 1 << rng.below(6))
+  spread = 1 << rng.below(21)
+  (x, y) = (rng.below(side - spread + 1), rng.below(side - spread + 1))
+  for _ in 1..1 << rng.below(9) { map.add(Point(x + rng.below(spread), y + rng.below(spread))) }
+  map
+}
+
+// A merge that leaves the threshold alone gets time for the other map's nodes, and none for the
+// receiver's.
+fn take_in_small_maps(name: Str, take map: DensityMap) {
+  threshold = map.split_threshold
+  var rng = random.new(3), time_left = 500ms
+  for _ in 0..3000 {
+    other = any_small_map(edit rng)
+    start = Clock.monotonic()
+    map.merge(other)
+    time_left += 5us * other.node_count - (Clock.monotonic() - start)
+    if time_left < 0s {
+      fail Mismatch { what: "the time for small merges into {name}" }
+    }
+  }
+
+  if map.split_threshold != threshold { fail Mismatch { what: "the threshold of {name}" } }
+}
+
+// How a receiver came by its cells mustn't matter.
+fn large_receivers() {
+  var folded = scattered(1), rng = random.new(2)
+  while folded.split_threshold == 1 { folded.add(Point(rng.below(side), rng.below(side))) }
+  take_in_small_maps("a map that has folded", folded)
+  take_in_small_maps("a loaded map", DensityMap.from_bytes(folded.to_bytes()))
+
+  var merged = DensityMap(Rect(0, 0, side, side), 2 * budget, split_at: 1)
+  merged.merge(scattered(1))
+  take_in_small_maps("a merged map", merged)
+}
+
 fn main() {
   many_nodes()
   many_points()
+  large_receivers()
   many_periods()
 }
