@@ -20,7 +20,7 @@ These hold after any mix of adding, merging, saving and loading.
 13. A saved map of up to 2^62 points loads as the same map, with the same answers now and after any further points or merges.
 14. Maps with the same region, budget, thresholds and cells give the same bytes on every machine: at most 128, plus 12 for each node.
 15. No bytes can make loading stop the caller's program. It refuses those that aren't a saved map, have an unknown version, are cut short, go on after the end, have any one byte changed, or describe a map that breaks these rules.
-16. A merge's time depends on the nodes, and not on the total or the threshold's rise. Loading takes time and memory in proportion to the bytes, whatever sizes they claim.
+16. A merge's time depends on the nodes, and not on the total or the threshold's rise. One that doesn't raise the threshold takes time in proportion to the other map's nodes, however large the receiver is. Loading takes time and memory in proportion to the bytes, whatever sizes they claim.
 17. Joining loses nothing: each hot spot that's listed without it lies wholly inside one that's returned.
 18. A joined hot spot's guaranteed count is the map's lower count for its rectangle, so at least that many points really landed there.
 19. Each group of neighboring hot cells, and each wide group, offers the smallest rectangle around its hot cells. If that meets the density but cuts a hot cell, it grows to the smallest rectangle around it that cuts none, and is counted, judged and ordered as grown. It comes back unless it falls short of the density, or overlaps a hot spot that's listed before it. Each hot cell that's in no such rectangle comes back as it is.

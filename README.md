@@ -129,7 +129,7 @@ On three streams of 1.44 million points, the mean gap between the bounds of rand
 | 12 periods, each with a budget of 1,000 | 1.7 to 4.7 times |
 | 288 periods, each with a budget of 20,000 | 4.8 to 8.6 times |
 
-A merge goes through the two maps twice and sorts one number for each split cell, whatever the total. It builds the new cells before it frees the old ones. Merging two maps of a million nodes took 0.2 s, and saving and loading the result took 0.02 s and 0.04 s.
+A merge that doesn't raise the threshold takes time in proportion to the other map's nodes, however large the receiver is. One that raises it goes through both maps and sorts one number for each split cell, whatever the total. Merging a month of five-minute maps, each of 2,000 points, in turn into a budget of a million took 2 s. With 20,000 points in each, 582 of the merges raised the threshold, and it took 27 s. Merging two maps of a million nodes took 0.2 s, and saving and loading the result took 0.02 s and 0.04 s.
 
 ## The format
 This is version 1. All numbers are big-endian.

@@ -267,7 +267,8 @@ pub fn DensityMap.merge(edit self, other: DensityMap) fails BadMerge {
   if @region() != other.region() { fail :different_regions }
   if other.total() > max_merged_total - @total() { fail :too_many_points }
 
-  threshold = merging.least_threshold(@root, other.root, @split_threshold, @node_budget)
+  now = merging.Plan { threshold: @split_threshold, node_count: @node_count }
+  merging.Plan { threshold, node_count } = merging.plan(@root, other.root, now, @node_budget)
   prove every tried: Int {
     merge_proofs.merged_size(@root, other.root, tried)
       == cells_called_for(@root, other.root, @root.tile, tried)
@@ -281,9 +282,10 @@ pub fn DensityMap.merge(edit self, other: DensityMap) fails BadMerge {
     merge_proofs.merged_nodes_need_points(@root, other.root, threshold - 1, longer_side(@root.tile))
   }
 
+  proof quadtree.stays_refined(@root, @split_threshold, threshold)
+  merging.merge_into(edit @root, other.root, threshold)
   @split_threshold = threshold
-  @root = merging.merged(@root, other.root, threshold)
-  @node_count = @root.size()
+  @node_count = node_count
   @accepted = proof_only(@accepted + other.accepted)
   @is_merged = proof_only(true)
 }

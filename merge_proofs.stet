@@ -4,7 +4,10 @@ import ./cell_proofs { inside_one_quarter }
 import ./geometry {
   Quadrant, Rect, Tile, encloses, is_divisible, levels, longer_side, overlaps, quarter,
 }
-import ./quadtree { Node, all_cells, count_enclosed, count_overlapped, sum_of_four, whole_families }
+import ./quadtree {
+  Node, all_cells, count_enclosed, count_overlapped, family_size, is_folded, is_refined,
+  sum_of_four, whole_families,
+}
 
 // How many cells a tile makes, if each that's larger than one unit is split just when the two
 // families' lower counts for it add up to the threshold.
@@ -71,6 +74,17 @@ pub proof fn weight_by_parts(node: Node) {
   if not node.children.is_empty() { sum_of_four(node.children, child => child.weight) }
 }
 
+pub proof fn size_by_parts(node: Node) {
+  claim family_size(node) + 4 * Int(node.children.is_empty())
+    == 1
+      + family_size(part(node, 0))
+      + family_size(part(node, 1))
+      + family_size(part(node, 2))
+      + family_size(part(node, 3))
+
+  if not node.children.is_empty() { sum_of_four(node.children, child => family_size(child)) }
+}
+
 proof fn bounds_by_parts(node: Node, rect: Rect) {
   claim count_enclosed(node, rect)
     == (if encloses(rect, node.tile) { node.count } else { 0 })
@@ -96,6 +110,34 @@ proof fn inside_one_part(node: Node, quadrant: Quadrant, rect: Rect) {
   claim count_enclosed(node, rect) == count_enclosed(part(node, quadrant), rect)
 
   if not node.children.is_empty() { inside_one_quarter(node, quadrant, rect) }
+}
+
+pub proof fn empty_keeps_size(a: Node, b: Node, threshold: Int) {
+  require b.weight == 0, is_refined(a, threshold), is_folded(a, threshold)
+  claim merged_size(a, b, threshold) == family_size(a)
+
+  if not a.children.is_empty() {
+    weight_by_parts(b)
+    size_by_parts(a)
+    prove every at, child in a.children {
+      merged_size(child, part(b, at), threshold) == family_size(child)
+    } by {
+      empty_keeps_size(child, part(b, at), threshold)
+    }
+  }
+}
+
+pub proof fn empty_keeps_counts(a: Node, b: Node) {
+  require b.weight == 0
+  claim sums_guarantees(a, a, b)
+  claim every rect: Rect { is_no_tighter_than_both(a, a, b, rect) }
+
+  cell_proofs.guarantees_are_exact(a)
+  prove every rect: Rect {
+    count_enclosed(b, rect) == 0 and count_overlapped(b, rect) == 0
+  } by {
+    whole_families(b, rect)
+  }
 }
 
 pub proof fn leaf_merges(leaf: Node, a: Node, b: Node) {

@@ -7,20 +7,72 @@ import ./merge_proofs {
 }
 import ./quadtree { Node, empty_quarters, family_size, is_folded, is_refined }
 
-// The least threshold, from `lowest` up, at which the merged nodes fit the budget and their total
-// is at most the threshold times the budget.
-pub fn least_threshold(a: Node, b: Node, lowest: Int, budget: Int) -> Int {
-  proved require a.tile == b.tile, a.weight + b.weight < Int.max_value(), lowest >= 1, budget >= 1
-  claim result >= lowest
-  claim merged_size(a, b, result) <= budget and a.weight + b.weight <= result * budget
-  claim every lower in lowest..result {
+pub data Plan { threshold: Int, node_count: Int }
+
+// Finds the least threshold, from that of `a` up, at which the merged nodes fit the budget and
+// their total is at most the threshold times the budget. It only goes through all of `a` if that's
+// a rise.
+pub fn plan(a: Node, b: Node, now: Plan, budget: Int) -> Plan {
+  proved require a.tile == b.tile, a.weight + b.weight < Int.max_value(), now.threshold >= 1
+  proved require is_refined(a, now.threshold), is_folded(a, now.threshold)
+  proved require family_size(a) == now.node_count <= budget, family_size(b) <= Int.max_value()
+  claim result.threshold >= now.threshold and a.weight + b.weight <= result.threshold * budget
+  claim merged_size(a, b, result.threshold) == result.node_count <= budget
+  claim every lower in now.threshold..result.threshold {
     merged_size(a, b, lower) > budget or a.weight + b.weight > lower * budget
   }
 
-  floor = max(lowest, (a.weight + b.weight).ceil_div(budget))
+  floor = max(now.threshold, (a.weight + b.weight).ceil_div(budget))
+  if floor == now.threshold {
+    splits = count_new_splits(a, b, floor)
+    if splits <= (budget - now.node_count) / 4 {
+      return Plan { ..now, node_count: now.node_count + 4 * splits }
+    }
+  }
+
   var weights = List<Int>()
   list_split_weights(a, b, floor, edit weights)
-  cutoff(weights, floor, most: (budget - 1) / 4)
+  threshold = cutoff(weights, floor, most: (budget - 1) / 4)
+  Plan { threshold, node_count: 1 + 4 * weights.count(weight => weight >= threshold) }
+}
+
+// How many more nodes a merge splits at the threshold that `a` already has. Only a node that `b`
+// has too can gain any weight.
+fn count_new_splits(a: Node, b: Node, threshold: Int) -> Int {
+  proved require a.tile == b.tile, a.weight + b.weight <= Int.max_value(), threshold >= 1
+  proved require is_refined(a, threshold), is_folded(a, threshold)
+  proved require family_size(b) <= Int.max_value()
+  claim 0 <= result <= family_size(b)
+  claim merged_size(a, b, threshold) == family_size(a) + 4 * result
+  claim terminates
+  decreases longer_side(b.tile)
+
+  if a.weight + b.weight < threshold or not is_divisible(a.tile) { return 0 }
+  proof weight_by_parts(a)
+  proof weight_by_parts(b)
+  proof merge_proofs.size_by_parts(a)
+  own = Int(a.children.is_empty())
+  if b.children.is_empty() {
+    prove every quadrant in 0..4 {
+      merged_size(part(a, quadrant), part(b, quadrant), threshold) == family_size(part(a, quadrant))
+    } by {
+      merge_proofs.empty_keeps_size(part(a, quadrant), part(b, quadrant), threshold)
+    }
+
+    return own
+  }
+
+  empty = empty_quarters(a.tile)
+  of_a = quarters_or(a, empty)
+  prove every quadrant in 0..4 { identical(of_a[quadrant], part(a, quadrant)) }
+  proof merge_proofs.size_by_parts(b)
+
+  // allow(deep-input): each level halves the sides of a tile, so there are at most 64.
+  own
+    + count_new_splits(of_a[0], b.children[0], threshold)
+    + count_new_splits(of_a[1], b.children[1], threshold)
+    + count_new_splits(of_a[2], b.children[2], threshold)
+    + count_new_splits(of_a[3], b.children[3], threshold)
 }
 
 spec fn count_reaching(weights: [Int], threshold: Int) -> Int {
@@ -40,7 +92,7 @@ fn cutoff(take weights: List<Int>, floor: Int, most: Int) -> Int {
   weights[weights.size - most - 1] + 1
 }
 
-// Lists the weight of each node that `merged` would split.
+// Lists the weight of each node that `merge_into` would split.
 fn list_split_weights(a: Node, b: Node, threshold: Int, edit weights: List<Int>) {
   proved require a.tile == b.tile, a.weight + b.weight <= Int.max_value(), threshold >= 1
   claim every higher in threshold..=Int.max_value() {
@@ -81,48 +133,54 @@ fn list_split_weights(a: Node, b: Node, threshold: Int, edit weights: List<Int>)
   }
 }
 
-// The family in which each node weighs what the two have in its tile, and is split just when that
-// reaches the threshold.
-pub fn merged(a: Node, b: Node, threshold: Int) -> Node {
+// Makes each node of `a` weigh what the two have in its tile, and be split just when that reaches
+// the threshold. It only visits the nodes that gain weight or may have to fold, and their siblings.
+pub fn merge_into(edit a: Node, b: Node, threshold: Int) {
   proved require a.tile == b.tile, a.weight + b.weight <= Int.max_value(), threshold >= 1
-  claim result.tile == a.tile and result.weight == a.weight + b.weight
-  claim family_size(result) == merged_size(a, b, threshold)
-  claim is_refined(result, threshold) and is_folded(result, threshold)
-  claim sums_guarantees(result, a, b)
-  claim every rect: Rect { is_no_tighter_than_both(result, a, b, rect) }
+  proved require is_refined(a, threshold)
+  claim a.tile == b.tile and a.weight == (old a).weight + b.weight
+  claim family_size(a) == merged_size(old a, b, threshold)
+  claim is_refined(a, threshold) and is_folded(a, threshold)
+  claim sums_guarantees(a, old a, b)
+  claim every rect: Rect { is_no_tighter_than_both(a, old a, b, rect) }
   claim terminates
-  decreases longer_side(a.tile)
+  decreases longer_side(b.tile)
+
+  if b.weight == 0 and a.is_surely_folded(threshold) {
+    proof merge_proofs.empty_keeps_size(a, b, threshold)
+    proof merge_proofs.empty_keeps_counts(a, b)
+    return
+  }
 
   proof weight_by_parts(a)
   proof weight_by_parts(b)
-  weight = a.weight + b.weight
-  if weight < threshold or not is_divisible(a.tile) {
-    leaf = Node.leaf(a.tile, weight)
-    proof merge_proofs.leaf_merges(leaf, a, b)
-    return leaf
+  (tile, weight) = (a.tile, a.weight + b.weight)
+  if weight < threshold or not is_divisible(tile) {
+    a = Node.leaf(tile, weight)
+    proof merge_proofs.leaf_merges(a, old a, b)
+    return
   }
 
-  empty = empty_quarters(a.tile)
-  (of_a, of_b) = (quarters_or(a, empty), quarters_or(b, empty))
+  var of_a = replace(edit a, Node(tile)).into_quarters()
+  empty = empty_quarters(tile)
+  of_b = quarters_or(b, empty)
   prove every quadrant in 0..4 {
-    identical(of_a[quadrant], part(a, quadrant)) and identical(of_b[quadrant], part(b, quadrant))
+    identical(of_a[quadrant], part(old a, quadrant))
+      and identical(of_b[quadrant], part(b, quadrant))
   }
 
   // allow(deep-input): each level halves the sides of a tile, so there are at most 64.
-  node = Node.split(a.tile, weight, [
-    merged(of_a[0], of_b[0], threshold),
-    merged(of_a[1], of_b[1], threshold),
-    merged(of_a[2], of_b[2], threshold),
-    merged(of_a[3], of_b[3], threshold),
-  ])
+  merge_into(edit of_a[0], of_b[0], threshold)
+  merge_into(edit of_a[1], of_b[1], threshold)
+  merge_into(edit of_a[2], of_b[2], threshold)
+  merge_into(edit of_a[3], of_b[3], threshold)
+  a = Node.split(tile, weight, of_a)
 
-  proof quadtree.sum_of_four(node.children, child => family_size(child))
-  proof merge_proofs.split_sums_guarantees(node, a, b)
-  prove every rect: Rect { is_no_tighter_than_both(node, a, b, rect) } by {
-    merge_proofs.split_is_no_tighter(node, a, b, rect)
+  proof quadtree.sum_of_four(a.children, child => family_size(child))
+  proof merge_proofs.split_sums_guarantees(a, old a, b)
+  prove every rect: Rect { is_no_tighter_than_both(a, old a, b, rect) } by {
+    merge_proofs.split_is_no_tighter(a, old a, b, rect)
   }
-
-  node
 }
 
 // A leaf guarantees nothing to any of its quarters.

@@ -152,14 +152,9 @@ pub fn Node.split(tile: Tile, weight: Int, take children: List<Node>) -> Node {
   Node { tile, count, weight, children, weight_floor }
 }
 
-pub fn Node.size(self) -> Int {
-  proved require family_size(self) <= Int.max_value()
-  claim result == family_size(self)
-
-  var size = 1
-  for child in @children { size += child.size() }
-
-  size
+// A leaf's quarters are empty.
+pub fn Node.into_quarters(take self) -> List<Node> {
+  if @children.is_empty() { empty_quarters(@tile) } else { @children }
 }
 
 // Counts a point in the leaf that has it, which splits if its count has reached the threshold.
@@ -247,10 +242,7 @@ pub fn Node.fold(edit self, threshold: Int) -> Int {
   }
 
   // The threshold can rise with every point, so a fold mustn't visit every node.
-  if threshold <= @weight_floor {
-    proof nothing_to_fold(self, threshold)
-    return 0
-  }
+  if @is_surely_folded(threshold) { return 0 }
 
   var freed = 0
   @weight_floor = @weight
@@ -276,6 +268,13 @@ pub fn Node.fold(edit self, threshold: Int) -> Int {
   }
 
   freed
+}
+
+// Whether the family is known to have nothing to fold, without looking below this node.
+pub fn Node.is_surely_folded(self, threshold: Int) -> Bool {
+  claim if result { is_folded(self, threshold) } by { nothing_to_fold(self, threshold) }
+
+  threshold <= @weight_floor
 }
 
 proof fn nothing_to_fold(node: Node, threshold: Int) {
