@@ -129,6 +129,10 @@ On three streams of 1.44 million points, the mean gap between the bounds of rand
 | 12 periods, each with a budget of 1,000 | 1.7 to 4.7 times |
 | 288 periods, each with a budget of 20,000 | 4.8 to 8.6 times |
 
+**A merged raster draws quiet periods' points where a busy period's fell.** A period with fewer points than its threshold keeps nothing of where they landed. Take 288 periods with 15 points each at (5, 5), and 500 more at (1000, 1000) in the last. With budgets of 20,000, an 8 × 8 raster draws 2 points where 4,320 landed, and 4,514 where 500 did. So start short or quiet periods at a threshold of 1, with `split_at: 1`. It then draws 4,281 and 532.
+
+**Merging many periods can leave a crowd with no hot spot,** since each period's first points stay in large cells, and the map can't be sure of them. Dealt into 288 periods, with budgets of 5,000, three of the five buttons above have none at 4 points per unit. Start the periods at a lower threshold, or ask for a lower density. Either `split_at: 1` or 1 point per unit gives all five.
+
 A merge that doesn't raise the threshold takes time in proportion to the other map's nodes, however large the receiver is. One that raises it goes through both maps and sorts one number for each split cell, whatever the total. Merging a month of five-minute maps, each of 2,000 points, in turn into a budget of a million took 2 s. With 20,000 points in each, 582 of the merges raised the threshold, and it took 27 s. Merging two maps of a million nodes took 0.2 s, and saving and loading the result took 0.02 s and 0.04 s.
 
 ## The format
