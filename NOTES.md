@@ -31,12 +31,13 @@ The owner has decided these:
 - Coordinates are whole numbers.
 - The region may be any rectangle. Cells have its shape, to within one unit.
 - A density is points per area, and is given with each query.
-- Of nested dense cells, the smallest is the hot spot, though at a low density a stray point can then hide a small crowd.
+- Of nested dense cells, the smallest is the hot spot, though at a low density a stray point can then hide a crowd as large as the threshold.
 - A group that can't be one hot spot stays in its cells.
 - When the budget can't refine every crowd, the heaviest get the detail, however small their lead.
 - A merged raster draws quiet periods' points where a busy period's fell, since the map can't know better.
 - A crowd that's merged from many periods has no hot spot if the map can't be sure of it.
 - A raster of more than 2^28 pixels is refused, unless the caller passes another `max_pixels`.
+- Merging a forged map can wipe out the receiver's detail. Merging limits only its memory, and signing the bytes is the defense.
 - Loading refuses a total over 2^62, since a forged one near 2^63 would make a later `add` overflow.
 
 These are the package's own choices:

@@ -41,7 +41,7 @@ Coordinates are Ints, in a unit that you choose. For degrees or meters, scale an
 | `DensityMap.from_bytes(bytes)` | Makes the map again. The bytes may come from anywhere, and it fails with a `BadBytes` if they're wrong (see "The format"). |
 | `total()`, `region()`, `node_count`, `node_budget`, `split_at`, `split_threshold` | Say how the map stands. |
 
-**At a low density, a stray point can hide a small crowd from `hot_spots`,** since only the smallest dense cell is listed. In a 32 × 32 map, at 1 point per 256 units, 16 points at (31, 0) make the region hot. After one more at (0, 31), only that point's quarter is listed.
+**At a low density, a stray point can hide a crowd from `hot_spots`,** joined or not, since only the smallest dense cell is listed. The crowd can be as large as the split threshold, which rises with the total. In a 32 × 32 map, at 1 point per 256 units, 16 points at (31, 0) make the region hot. After one more at (0, 31), only that point's quarter is listed.
 
 ## How it works
 A point is counted in the smallest cell that has it. When a cell's count reaches the *split threshold*, it splits into four, unless it's a single unit. It keeps that count, since nobody knows which quarters those points were in. A cell's *guaranteed count* is its own plus those of all the cells inside it.
@@ -160,7 +160,7 @@ The region's cell is first. A cell is split just when it's larger than one unit 
 | `:damaged` | The checksum doesn't match. |
 | `:breaks_rules` | A new map couldn't have that region, budget or `split_at`. Or the counts don't make exactly one tree, within the budget. Or a cell's own count is negative, or an empty cell has points. Or the threshold is under `split_at` or total ÷ budget, or has risen over the ceiling that's given below. Or the total is over 2^62, which would leave `add` too near an overflow. |
 
-The checksum catches accidents. A forged map that keeps all the rules loads, so sign the bytes if you need to know who made them. It also keeps the budget that it claims, so to limit how far it can grow, merge it into a map of your own.
+The checksum catches accidents. A forged map that keeps all the rules loads, with the budget and the counts that it claims. Merging it into a map of your own limits only its memory: **a forged total can raise your map's threshold, and wipe out its detail.** The defense is to sign the bytes, and check the signature before you load them.
 
 ## What's proved
 These hold for every region and budget, and any mix of adding, merging, saving and loading, as long as memory doesn't run out. Forged bytes can claim any counts, so what's said of where points really landed holds only if `to_bytes` wrote every map that you loaded.

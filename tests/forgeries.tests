@@ -1,7 +1,7 @@
 // Bytes that have the right size and checksum, but that `to_bytes` didn't write.
 
 import crc
-import densitymap { Density, DensityMap, Point }
+import densitymap { Density, DensityMap, Point, Rect }
 import ./streams { Stream, area, expect_same, five_in_first_corner }
 
 const most = Int.max_value()
@@ -94,6 +94,13 @@ test "a total that would leave too little room for more points is refused" {
   expect map.add(Point(0, 0)) succeeds
   expect map.merge(map) fails :too_many_points
   expect load(budget: most, cells: [each((1 << 62) + 1, most), 0, 0, 0, 0]) fails :breaks_rules
+}
+
+test "merging a forged total wipes out the receiver's detail, as the README warns" {
+  var map = five_in_first_corner()
+  expect map.bounds(Rect(0, 0, 1, 1)).lower == 1
+  map.merge(load(budget: 1, threshold: 1 << 50, cells: [1 << 49]))
+  expect map.bounds(Rect(0, 0, 1, 1)).lower == 0
 }
 
 type Nudge = Int where -3 <= it <= 3

@@ -16,13 +16,24 @@ test "a split cell is the hot spot until one of its quarters is" {
   expect map.hot_spots(Density { points: 1 }).map(spot => spot.rect) == [Rect(2, 0, 4, 2)]
 }
 
-test "at a low density, a stray point hides a small crowd, as the README warns" {
+test "at a low density, a stray point hides a crowd, as the README warns" {
   low = Density { points: 1, per_area: 256 }
   var map = DensityMap(Rect(0, 0, 32, 32), node_budget: 100)
   for _ in 0..16 { map.add(Point(31, 0)) }
   expect map.hot_spots(low).map(spot => spot.rect) == [Rect(0, 0, 32, 32)]
   map.add(Point(0, 31))
   expect map.hot_spots(low).map(spot => spot.rect) == [Rect(0, 16, 16, 32)]
+}
+
+test "the crowd that a stray point hides can be as large as a threshold that has risen" {
+  low = Density { points: 1, per_area: 256 }
+  var map = DensityMap(Rect(0, 0, 64, 64), node_budget: 100)
+  for _ in 0..100_000 { map.add(Point(63, 63)) }
+  corner = Rect(0, 0, 32, 32)
+  while map.bounds(corner).lower < map.split_threshold { map.add(Point(5, 5)) }
+  expect map.hot_spots(low).any(spot => spot.rect == corner and spot.guaranteed == 1011)
+  map.add(Point(31, 31))
+  expect not map.hot_spots(low).any(spot => spot.rect.has(Point(5, 5)))
 }
 
 test "densities are compared exactly, however large the numbers" {
