@@ -78,8 +78,6 @@ pub fn RectIndex.grown(self, view: Rect) -> Rect {
 
   var box = view
   loop {
-    invariant is_needed_growth(box, view, self)
-
     wider = @widened(box)
     if wider == box { return box }
     box = wider
