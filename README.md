@@ -33,7 +33,7 @@ Coordinates are Ints, in a unit that you choose. For degrees or meters, scale an
 | `add(point)` | Counts a point. It fails if the point is outside the region. |
 | `bounds(rect)` | Returns the `lower` and `upper` count of any rectangle. |
 | `hot_spots(density)` | Lists the cells that certainly have `points` for each `per_area` square units, densest first. Of nested ones, it gives only the smallest, which may hold few of the larger one's points. |
-| `joined_hot_spots(density)` | Lists those hot spots with neighbors joined into one rectangle wherever they can be (see "Joining hot spots"). Each is a `HotSpot`, with its `rect` and its `guaranteed` count. |
+| `joined_hot_spots(density)` | Lists those hot spots with nearby ones joined into one rectangle wherever they can be (see "Joining hot spots"). Each is a `HotSpot`, with its `rect` and its `guaranteed` count. |
 | `raster(view, columns, rows, max_pixels: 1 << 28)` | Estimates the count in each pixel of a view, which needn't be the region. It fails if the view is empty, or there are more pixels than `max_pixels` or 2^48, which is all that a list can hold. |
 | `cells()` | Lists every cell, with its `rect`, its own `count`, its `guaranteed` count and `is_split`. |
 | `merge(other)` | Takes in the points of another map, which stays as it was. It fails, and changes nothing, with `:different_regions`, or else with `:too_many_points` if the total would pass 10^18. |
@@ -92,7 +92,7 @@ The cells that `hot_spots` lists are the *hot cells*, and they're grouped in two
 
 Each group of either kind offers the smallest rectangle around its hot cells. If that meets the density but cuts a hot cell, it grows to the smallest rectangle around it that cuts none. Its guaranteed count is `bounds(rect).lower`, which may be more than its cells add up to. The largest count comes first, and a tie goes to the lower `y0`, and then the lower `x0`.
 
-**Crowds that are only about a cell apart may share a box,** since a solid cell can span the gap between them. The cell is one of the size of their hot cells, so the gap can be wider where those are large.
+**Crowds that are only about a cell apart may share a box,** since a solid cell can span the gap between them. That gap is wider where the hot cells are larger. Two buttons like those above shared a box at 2 units apart with a budget of 5,000, and at 8 units with a budget of 300.
 
 **Not every group can be joined,** since each hot spot still meets the density, and no two overlap. A rectangle is left out if it:
 - falls short of the density, before or after it grows, as it may around a thin diagonal line, or
@@ -100,7 +100,7 @@ Each group of either kind offers the smallest rectangle around its hot cells. If
 
 A hot cell that's in no listed rectangle comes back as it is. One that's inside another group's rectangle, like a dot in a ring, is part of that hot spot.
 
-Joining 120,000 hot spots took 0.1 to 0.5 s, depending on their layout. Joining 17 million took 50 s, and under 6 GB with the map.
+Joining 120,000 hot spots took 0.05 to 0.3 s, depending on their layout. Joining a block of 17 million took 15 s, and under 7 GB with the map.
 
 ## Merging
 Keep a map for each server or each five minutes, and store its `to_bytes()`. This makes "the last hour" from those, oldest first:
@@ -177,7 +177,7 @@ These hold for every region and budget, and any mix of adding, merging, saving a
 **Hot spots and rasters**
 - Joined or not, a hot spot's guaranteed count is the map's lower count for its rectangle. It meets the density, and at least that many points really landed there. No two hot spots in a list overlap.
 - `hot_spots` lists every cell whose guaranteed count meets the density, unless it lists a cell inside that one. They come densest first, by densities that are rounded to about 15 digits.
-- Joining loses nothing: each of those cells lies wholly inside a hot spot that `joined_hot_spots` returns. The largest count comes first, then the lower `y0`, then the lower `x0`. That neighbors get joined, and into the smallest rectangle around them, is only tested.
+- Joining loses nothing: each of those cells lies wholly inside a hot spot that `joined_hot_spots` returns. The largest count comes first, then the lower `y0`, then the lower `x0`. Which cells get joined, and into which rectangle, is only tested.
 - `raster` fails just when "Calls" says, and otherwise has the columns and rows that you asked for. A pixel that's wholly outside the region is exactly 0. The other pixels' estimates are only tested.
 
 **Splitting and folding.** A *family* is a split cell and all the cells inside it.
@@ -199,6 +199,6 @@ A call panics if you give it a budget, `split_at`, density, raster size or `max_
 - A raster's estimates. Apart from rounding, a raster of the region adds up to the total, each pixel is within its bounds, and a finer raster adds up to a coarser one. Those are tried on regions and views with sides up to 2^63, and on pixels that cut through units. On five streams of 5 million points, with 20,000 nodes, a 32 × 32 raster put under 0.1% of them in a wrong pixel.
 - Which quarters get the extra unit of an odd side, and the order that quarters are listed in. The whole map is compared with a slow, plain version, on regions of any size with budgets up to 300, and once with 1,500.
 - That a loaded map gives the same rasters and hot spots as the saved one, and stays the same as it after further points and merges. Mixes of adding, merging and reloading are compared with the plain version.
-- That joining finds the right groups, and puts the smallest rectangle around each one that it can. It's compared with a slow, plain version, on merged and loaded maps too, and is timed on six layouts of over 100,000 hot spots.
+- That joining finds the right groups and wide groups, and takes the rectangles that "Joining hot spots" says. It's compared with a slow, plain version, on merged and loaded maps too, and is timed on eight layouts of over 100,000 hot spots.
 - That the bytes are laid out as "The format" says, and which failure `from_bytes` gives.
 - The time that merging and loading take, and that loading stays within the stack, since it goes one call deeper for each of at most 64 levels. Their memory is only measured by hand.
