@@ -41,6 +41,8 @@ test "a point outside the region is refused" {
 expect DensityMap(Rect(0, 0, 0, 5), 9) fails :empty
 expect DensityMap(Rect(0, 5, 5, 0), 9) fails :empty
 expect DensityMap(Rect(-1, 0, Int.max_value(), 1), 9) fails :too_large
+expect "{BadRegion.empty}" == "the region is empty: it needs x0 < x1 and y0 < y1"
+expect "{BadRegion.too_large}" == "the region's width or height doesn't fit in an Int"
 expect "{OutsideRegion { point: Point(4, -1) }}" == "the point (4, -1) is outside the map's region"
 
 test "a light family folds as the total grows, though there's room for it" {

@@ -2,6 +2,17 @@
 
 import densitymap { Bounds, Density, DensityMap, Point, Rect }
 import random
+import ./streams { small_map }
+
+test "families that tie for lightest fold together" {
+  points = List.filled(4, Point(0, 0)) + List.filled(2, Point(3, 0)) + [Point(3, 3)]
+  var map = small_map(points, budget: 13)
+  expect (map.node_count, map.split_threshold) == (13, 2)
+  map.add(Point(3, 3))
+  expect (map.node_count, map.split_threshold) == (5, 3)
+  map.add(Point(3, 3))
+  expect (map.node_count, map.split_threshold) == (9, 3)
+}
 
 test "a full map doesn't forget the one place that all its points are in" {
   // Five splits fill the budget, and each leaves 16 points with a larger cell.

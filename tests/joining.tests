@@ -45,6 +45,13 @@ test "hot spots that meet at a corner are joined once their parent is solid" {
   expect joined(map) == [(Rect(0, 0, 2, 2), 24)]
 }
 
+test "empty quarters don't stop a cell from being solid" {
+  var map = map_of(Rect(0, 0, 8, 1), 100, 1, repeated(12, [(0, 0), (2, 0)]))
+  expect joined(map) == [(Rect(2, 0, 3, 1), 11), (Rect(0, 0, 1, 1), 9)]
+  map.add(Point(1, 0))
+  expect joined(map) == [(Rect(0, 0, 3, 1), 22)]
+}
+
 test "neighbors are still joined if their wide group falls short of the density" {
   solid = repeated(12, [(0, 0), (1, 1)]) + repeated(1, [(1, 0), (0, 1)])
   map = map_with(solid + repeated(7, [(2, 1), (3, 1)]))
@@ -124,6 +131,42 @@ test "a rectangle grows to take in a hot cell that it cuts, and is counted as gr
   map = map_with(repeated(12, [(5, 5)]) + sides, split_at: 4)
   expect unjoined(map, Density { points: 1 }).has((Rect(4, 4, 6, 6), 4))
   expect joined(map, Density { points: 1 }) == [(Rect(2, 2, 6, 6), 52)]
+}
+
+// Two sides of the square (3, 3, 7, 7).
+const long_bend: List<(Int, Int)> = [(3, 3), (4, 3), (5, 3), (6, 3), (3, 4), (3, 5), (3, 6)]
+
+fn with_long_bend(split_at: Int) -> DensityMap {
+  var map = map_with([], split_at)
+  for (x, y) in long_bend {
+    while map.bounds(Rect(x, y, x + 1, y + 1)).lower < 2 { map.add(Point(x, y)) }
+  }
+
+  map
+}
+
+fn long_bend_cells() -> List<(Rect, Int)> {
+  long_bend.map(((x, y)) => (Rect(x, y, x + 1, y + 1), 2))
+}
+
+test "a rectangle that falls short doesn't grow, even if it would then meet the density" {
+  one = Density { points: 1 }
+  var map = with_long_bend(split_at: 16)
+  for _ in 0..20 { map.add(Point(7, 7)) }
+  expect map.bounds(Rect(3, 3, 7, 7)).lower == 14 and map.bounds(Rect(3, 3, 8, 8)).lower == 34
+  expect joined(map, one) == [(Rect(6, 6, 8, 8), 4)] + long_bend_cells()
+  for _ in 0..2 { map.add(Point(3, 3)) }
+  expect joined(map, one) == [(Rect(3, 3, 8, 8), 36)]
+}
+
+test "a rectangle that falls short once it has grown is left out" {
+  one = Density { points: 1 }
+  var map = with_long_bend(split_at: 4)
+  for point in repeated(8, [(7, 7)]) + repeated(2, [(3, 3)]) { map.add(point) }
+  expect map.bounds(Rect(3, 3, 7, 7)).lower == 16 and map.bounds(Rect(3, 3, 8, 8)).lower == 24
+  expect joined(map, one) == [(Rect(3, 3, 4, 4), 4), (Rect(6, 6, 8, 8), 4)] + long_bend_cells()[1..]
+  map.add(Point(3, 3))
+  expect joined(map, one) == [(Rect(3, 3, 8, 8), 25)]
 }
 
 test "of two rectangles with the same count and first corner, the one that ends at the lower y is used" {

@@ -27,6 +27,22 @@ test "the lighter crowd folds if the budget can't keep both" {
   expect_same(loaded, map)
 }
 
+test "families that tie in a merge fold together" {
+  var map = five_in_first_corner(budget: 9)
+  map.merge(small_map(List.filled(5, Point(3, 3))))
+  expect (map.total(), map.node_count, map.split_threshold) == (10, 5, 4)
+  expect map.bounds(Rect(0, 0, 2, 2)) == Bounds { lower: 3, upper: 7 }
+  expect map.bounds(Rect(0, 0, 1, 1)) == Bounds { lower: 0, upper: 7 }
+}
+
+test "the other map's families that are under the threshold fold, though there's room for them" {
+  var map = DensityMap(Rect(0, 0, 4, 4), node_budget: 100, split_at: 4)
+  map.merge(five_in_first_corner())
+  expect (map.total(), map.node_count, map.split_threshold) == (5, 5, 4)
+  expect map.bounds(Rect(0, 0, 2, 2)) == Bounds { lower: 3, upper: 5 }
+  expect map.bounds(Rect(0, 0, 1, 1)) == Bounds { lower: 0, upper: 5 }
+}
+
 test "a cell that neither map had split is split, and can be a new hot spot" {
   density = Density { points: 1, per_area: 8 }
   var map = small_map([Point(0, 0)])

@@ -169,3 +169,4 @@ test "the caller can set the limit on pixels, up to what a list can hold" {
 
 expect densitymap.default_max_pixels == 16_384 * 16_384
 expect "{BadRaster.too_many_pixels}".contains("max_pixels")
+expect "{BadRaster.empty_view}" == "the raster's view is empty: it needs x0 < x1 and y0 < y1"

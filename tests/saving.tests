@@ -85,3 +85,8 @@ expect DensityMap.from_bytes(each("x", "x,y\n300,700\n301,700\n302,701\n")) fail
 // A later version may change everything after its number.
 expect DensityMap.from_bytes(['D', 'M', 'A', 'P', 0, 0, 0, 2]) fails :unknown_version(2)
 expect "{BadBytes.unknown_version(2)}" == "the saved map has format version 2, and only 1 is known"
+expect "{BadBytes.not_a_map}" == "the bytes aren't a saved map"
+expect "{BadBytes.cut_short}" == "the saved map is cut short"
+expect "{BadBytes.trailing_bytes}" == "there are bytes after the end of the saved map"
+expect "{BadBytes.damaged}" == "the saved map is damaged: its checksum doesn't match"
+expect "{BadBytes.breaks_rules}" == "the bytes describe a map that breaks the package's rules"
