@@ -1,5 +1,7 @@
 import densitymap { Bounds, DensityMap, Point, Rect }
-import ./streams { Coordinate, History, Stream, is_in, reloaded, seven_in_one_place }
+import ./helpers/plain_geometry { is_in }
+import ./helpers/samples { reloaded, seven_in_one_place }
+import ./helpers/streams { Coordinate, History, Stream }
 
 test "the true count is within the bounds, after each point" (
   stream: Stream,
@@ -25,7 +27,7 @@ test "the true count is within the bounds, whatever is done to the maps" (
   var maps = history.empty_maps(), accepted = List.filled(maps.size, List<Point>())
   for (at, step) in history.steps {
     match step {
-      :add(burst) => for point in history.points(burst) {
+      :add(burst) => for point in burst.points(history.region()) {
         maps[at].add(point)
         accepted[at].push(point)
       }

@@ -2,7 +2,7 @@
 
 import densitymap { Bounds, Density, DensityMap, Point, Rect }
 import random
-import ./streams { small_map }
+import ./helpers/samples { small_map }
 
 test "families that tie for lightest fold together" {
   points = List.filled(4, Point(0, 0)) + List.filled(2, Point(3, 0)) + [Point(3, 3)]

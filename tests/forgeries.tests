@@ -2,7 +2,10 @@
 
 import crc
 import densitymap { Density, DensityMap, Point, Rect }
-import ./streams { Stream, area, expect_same, five_in_first_corner }
+import ./helpers/assertions { expect_same }
+import ./helpers/plain_geometry { area }
+import ./helpers/samples { five_in_first_corner }
+import ./helpers/streams { Stream }
 
 const most = Int.max_value()
 

@@ -1,5 +1,7 @@
 import densitymap { Density, DensityMap, Point, Rect }
-import ./streams { Few, Stream, area, is_in, seven_in_one_place }
+import ./helpers/plain_geometry { area, is_in }
+import ./helpers/samples { seven_in_one_place }
+import ./helpers/streams { Few, Stream }
 
 test "a density that's met exactly is hot, and a parent's points don't help to meet it" {
   map = seven_in_one_place()

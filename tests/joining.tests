@@ -1,6 +1,6 @@
 import densitymap { Density, DensityMap, Point, Rect }
 import random
-import ./streams { button_clicks, doubled, map_of, reloaded }
+import ./helpers/samples { button_clicks, doubled, map_of, reloaded }
 
 const five = Density { points: 5 }
 const screen = Rect(0, 0, 1024, 1024)

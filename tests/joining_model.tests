@@ -2,7 +2,9 @@
 
 import densitymap { Cell, Density, DensityMap, HotSpot, Point, Rect }
 import random
-import ./streams { Few, WideStream, area, map_of, reloaded }
+import ./helpers/plain_geometry { area }
+import ./helpers/samples { map_of, reloaded }
+import ./helpers/streams { Few, WideStream }
 
 // How far two rectangles run together in x and in y. A gap between them makes it negative.
 fn shared_lengths(a: Rect, b: Rect) -> (i128, i128) {

@@ -1,6 +1,7 @@
 import densitymap { BadMerge, Bounds, Cell, Density, DensityMap, Point, Rect }
-import ./streams {
-  doubled, expect_same, five_in_first_corner, four_in_last_corner, map_of, reloaded, small_map,
+import ./helpers/assertions { expect_same }
+import ./helpers/samples {
+  doubled, five_in_first_corner, four_in_last_corner, map_of, reloaded, small_map,
 }
 
 test "a merged map has the points of both, whichever takes in the other" {

@@ -1,7 +1,9 @@
 // Compares the map with a slow version that has no tree, and no running totals.
 
 import densitymap { Cell, DensityMap, Point, Rect }
-import ./streams { Few, History, Side, Stream, WideStream, area, is_in, map_of, reloaded }
+import ./helpers/plain_geometry { area, is_in }
+import ./helpers/samples { map_of, reloaded }
+import ./helpers/streams { Few, History, Side, Stream, WideStream }
 
 // A path has a letter for each quarter on the way down, so a family's paths share a prefix.
 data PlainCell { path: Text, rect: Rect, count: Int = 0 }
@@ -152,7 +154,7 @@ test "the cells are those of the plain version, after any mix of adding, merging
     history.settings.map(((budget, split_at)) => plain_of(history.region(), budget, split_at, []))
   for (at, step) in history.steps {
     match step {
-      :add(burst) => for point in history.points(burst) {
+      :add(burst) => for point in burst.points(history.region()) {
         maps[at].add(point)
         plains[at].add(point)
       }

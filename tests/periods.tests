@@ -2,7 +2,8 @@
 
 import densitymap { Density, DensityMap, Point, Rect }
 import random
-import ./streams { button_clicks, map_of }
+import ./helpers/plain_geometry { area }
+import ./helpers/samples { button_clicks, map_of }
 
 const region = Rect(0, 0, 1024, 1024)
 

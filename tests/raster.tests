@@ -1,6 +1,7 @@
 import densitymap { BadRaster, DensityMap, Point, Rect }
 import random
-import ./streams { Coordinate, Side, Stream, WideStream, doubled, seven_in_one_place }
+import ./helpers/samples { doubled, seven_in_one_place }
+import ./helpers/streams { Coordinate, Side, Stream, WideStream }
 
 const rounding = 1e-9
 

@@ -1,6 +1,8 @@
 import codec
 import densitymap { BadBytes, Density, DensityMap, Point, Rect }
-import ./streams { WideStream, expect_same, five_in_first_corner, map_of, reloaded, small_map }
+import ./helpers/assertions { expect_same }
+import ./helpers/samples { five_in_first_corner, map_of, reloaded, small_map }
+import ./helpers/streams { WideStream }
 
 // Stored maps depend on these bytes, which were worked out by another program from the format.
 const version_1_sample = """
