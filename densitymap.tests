@@ -1,10 +1,7 @@
-fn DensityMap.add_times(edit self, point: Point, times: Int) {
-  for _ in 0..times { @add(point) }
-}
+import ./tests/helpers/samples { add_all, map_of, repeated, square }
 
 test "a cell splits when it has absorbed enough, and keeps those points" {
-  var map = DensityMap(Rect(0, 0, 8, 8), node_budget: 100, split_at: 3)
-  map.add_times(Point(7, 0), 2)
+  var map = map_of(square(8), repeated(2, [(7, 0)]), split_at: 3)
   expect map.node_count == 1
   map.add(Point(7, 0))
   expect map.node_count == 5
@@ -14,8 +11,7 @@ test "a cell splits when it has absorbed enough, and keeps those points" {
 }
 
 test "a cell of one unit never splits" {
-  var map = DensityMap(Rect(0, 0, 2, 2), node_budget: 100, split_at: 1)
-  map.add_times(Point(1, 1), 50)
+  map = map_of(square(2), repeated(50, [(1, 1)]), split_at: 1)
   expect map.node_count == 5 and map.total() == 50
 }
 
@@ -46,9 +42,7 @@ expect "{BadRegion.too_large}" == "the region's width or height doesn't fit in a
 expect "{OutsideRegion { point: Point(4, -1) }}" == "the point (4, -1) is outside the map's region"
 
 test "a light family folds as the total grows, though there's room for it" {
-  var map = DensityMap(Rect(0, 0, 4, 4), node_budget: 100, split_at: 2)
-  map.add_times(Point(0, 0), 5)
-  map.add_times(Point(3, 3), 295)
+  var map = map_of(square(4), repeated(5, [(0, 0)]) + repeated(295, [(3, 3)]), split_at: 2)
   expect map.node_count == 13 and map.root.children[0].count == 2
   map.add(Point(3, 3))
   expect map.split_threshold == 4
@@ -56,9 +50,8 @@ test "a light family folds as the total grows, though there's room for it" {
 }
 
 test "a full map gives up old detail for a new crowd" {
-  var map = DensityMap(Rect(0, 0, 4, 4), node_budget: 9, split_at: 2)
-  map.add_times(Point(0, 0), 5)
+  var map = map_of(square(4), repeated(5, [(0, 0)]), node_budget: 9, split_at: 2)
   expect map.root.children.map(child => child.children.size) == [4, 0, 0, 0]
-  map.add_times(Point(3, 3), 4)
+  add_all(edit map, repeated(4, [(3, 3)]))
   expect map.root.children.map(child => child.children.size) == [0, 0, 0, 4]
 }

@@ -1,6 +1,6 @@
-import densitymap { Bounds, DensityMap, Point, Rect }
+import densitymap { Bounds, Point, Rect }
 import ./helpers/plain_geometry { is_in }
-import ./helpers/samples { reloaded, seven_in_one_place }
+import ./helpers/samples { map_of, reloaded, repeated, seven_in_one_place, square }
 import ./helpers/streams { Coordinate, History, Stream }
 
 test "the true count is within the bounds, after each point" (
@@ -66,7 +66,6 @@ test "a rectangle that's outside, empty or inside out has nothing" {
 
 test "the largest region is refined down to a single point" {
   most = Int.max_value()
-  var map = DensityMap(Rect(0, 0, most, most), node_budget: most, split_at: 1)
-  for _ in 0..100 { map.add(Point(most - 1, most - 1)) }
+  map = map_of(square(most), repeated(100, [(most - 1, most - 1)]), node_budget: most, split_at: 1)
   expect map.bounds(Rect(most - 1, most - 1, most, most)) == Bounds { lower: 100 - 63, upper: 100 }
 }

@@ -2,11 +2,11 @@
 
 import densitymap { Bounds, Density, DensityMap, Point, Rect }
 import random
-import ./helpers/samples { small_map }
+import ./helpers/samples { map_of, repeated, square }
 
 test "families that tie for lightest fold together" {
-  points = List.filled(4, Point(0, 0)) + List.filled(2, Point(3, 0)) + [Point(3, 3)]
-  var map = small_map(points, budget: 13)
+  points = repeated(4, [(0, 0)]) + repeated(2, [(3, 0)]) + [Point(3, 3)]
+  var map = map_of(square(4), points, node_budget: 13, split_at: 2)
   expect (map.node_count, map.split_threshold) == (13, 2)
   map.add(Point(3, 3))
   expect (map.node_count, map.split_threshold) == (5, 3)

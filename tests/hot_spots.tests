@@ -1,6 +1,6 @@
 import densitymap { Density, DensityMap, Point, Rect }
 import ./helpers/plain_geometry { area, is_in }
-import ./helpers/samples { seven_in_one_place }
+import ./helpers/samples { map_of, repeated, seven_in_one_place, square }
 import ./helpers/streams { Few, Stream }
 
 test "a density that's met exactly is hot, and a parent's points don't help to meet it" {
@@ -11,8 +11,7 @@ test "a density that's met exactly is hot, and a parent's points don't help to m
 }
 
 test "a split cell is the hot spot until one of its quarters is" {
-  var map = DensityMap(Rect(0, 0, 4, 4), node_budget: 100, split_at: 16)
-  for _ in 0..19 { map.add(Point(3, 0)) }
+  var map = map_of(square(4), repeated(19, [(3, 0)]), split_at: 16)
   expect map.hot_spots(Density { points: 1 }).map(spot => spot.rect) == [Rect(0, 0, 4, 4)]
   map.add(Point(3, 0))
   expect map.hot_spots(Density { points: 1 }).map(spot => spot.rect) == [Rect(2, 0, 4, 2)]
@@ -20,8 +19,7 @@ test "a split cell is the hot spot until one of its quarters is" {
 
 test "at a low density, a stray point hides a crowd, as the README warns" {
   low = Density { points: 1, per_area: 256 }
-  var map = DensityMap(Rect(0, 0, 32, 32), node_budget: 100)
-  for _ in 0..16 { map.add(Point(31, 0)) }
+  var map = map_of(square(32), repeated(16, [(31, 0)]))
   expect map.hot_spots(low).map(spot => spot.rect) == [Rect(0, 0, 32, 32)]
   map.add(Point(0, 31))
   expect map.hot_spots(low).map(spot => spot.rect) == [Rect(0, 16, 16, 32)]
@@ -29,8 +27,7 @@ test "at a low density, a stray point hides a crowd, as the README warns" {
 
 test "the crowd that a stray point hides can be as large as a threshold that has risen" {
   low = Density { points: 1, per_area: 256 }
-  var map = DensityMap(Rect(0, 0, 64, 64), node_budget: 100)
-  for _ in 0..100_000 { map.add(Point(63, 63)) }
+  var map = map_of(square(64), repeated(100_000, [(63, 63)]))
   corner = Rect(0, 0, 32, 32)
   while map.bounds(corner).lower < map.split_threshold { map.add(Point(5, 5)) }
   expect map.hot_spots(low).any(spot => spot.rect == corner and spot.guaranteed == 1011)

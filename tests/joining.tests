@@ -1,17 +1,9 @@
 import densitymap { Density, DensityMap, Point, Rect }
 import random
-import ./helpers/samples { button_clicks, doubled, map_of, reloaded }
+import ./helpers/samples { add_all, button_clicks, doubled, map_of, reloaded, repeated, square }
 
 const five = Density { points: 5 }
 const screen = Rect(0, 0, 1024, 1024)
-
-fn repeated(times: Size, places: [(Int, Int)]) -> List<Point> {
-  places.flat_map(((x, y)) => List.filled(times, Point(x, y)))
-}
-
-fn map_with(points: [Point], split_at: Int = 1) -> DensityMap {
-  map_of(Rect(0, 0, 8, 8), 100, split_at, points)
-}
 
 fn joined(map: DensityMap, density: Density = five) -> List<(Rect, Int)> {
   map.joined_hot_spots(density).map(spot => (spot.rect, spot.guaranteed))
@@ -22,31 +14,31 @@ fn unjoined(map: DensityMap, density: Density = five) -> List<(Rect, Int)> {
 }
 
 test "neighbors in all four quarters of the region are joined, in a loaded map too" {
-  map = map_with(repeated(10, [(3, 3), (4, 3), (3, 4), (4, 4)]))
+  map = map_of(square(8), repeated(10, [(3, 3), (4, 3), (3, 4), (4, 4)]), split_at: 1)
   expect joined(each(map, reloaded(map))) == [(Rect(3, 3, 5, 5), 31)]
   expect unjoined(map).size == 4
 }
 
 test "a joined hot spot may be sure of more points than its parts add up to" {
-  map = map_with(repeated(10, [(0, 0), (1, 0), (0, 1), (1, 1)]))
+  map = map_of(square(8), repeated(10, [(0, 0), (1, 0), (0, 1), (1, 1)]), split_at: 1)
   expect unjoined(map).size == 4 and unjoined(map).sum(spot => spot.1) == 37
   expect joined(map) == [(Rect(0, 0, 2, 2), 38)]
 }
 
 test "hot spots that meet only at a corner stay apart" {
-  expect joined(map_with(repeated(10, [(1, 1), (2, 2)])))
+  expect joined(map_of(square(8), repeated(10, [(1, 1), (2, 2)]), split_at: 1))
     == [(Rect(2, 2, 3, 3), 9), (Rect(1, 1, 2, 2), 7)]
 }
 
 test "hot spots that meet at a corner are joined once their parent is solid" {
-  var map = map_with(repeated(12, [(0, 0), (1, 1)]) + [Point(1, 0)])
+  var map = map_of(square(8), repeated(12, [(0, 0), (1, 1)]) + [Point(1, 0)], split_at: 1)
   expect joined(map) == [(Rect(1, 1, 2, 2), 12), (Rect(0, 0, 1, 1), 9)]
   map.add(Point(0, 1))
   expect joined(map) == [(Rect(0, 0, 2, 2), 24)]
 }
 
 test "empty quarters don't stop a cell from being solid" {
-  var map = map_of(Rect(0, 0, 8, 1), 100, 1, repeated(12, [(0, 0), (2, 0)]))
+  var map = map_of(Rect(0, 0, 8, 1), repeated(12, [(0, 0), (2, 0)]), split_at: 1)
   expect joined(map) == [(Rect(2, 0, 3, 1), 11), (Rect(0, 0, 1, 1), 9)]
   map.add(Point(1, 0))
   expect joined(map) == [(Rect(0, 0, 3, 1), 22)]
@@ -54,36 +46,36 @@ test "empty quarters don't stop a cell from being solid" {
 
 test "neighbors are still joined if their wide group falls short of the density" {
   solid = repeated(12, [(0, 0), (1, 1)]) + repeated(1, [(1, 0), (0, 1)])
-  map = map_with(solid + repeated(7, [(2, 1), (3, 1)]))
+  map = map_of(square(8), solid + repeated(7, [(2, 1), (3, 1)]), split_at: 1)
   expect map.bounds(Rect(0, 0, 4, 2)).lower == 38
   expect joined(map) == [(Rect(1, 1, 4, 2), 25), (Rect(0, 0, 1, 1), 9)]
 }
 
 test "a group needn't fill its rectangle" {
-  map = map_with(repeated(20, [(2, 2), (3, 2), (4, 2), (4, 3)]))
+  map = map_of(square(8), repeated(20, [(2, 2), (3, 2), (4, 2), (4, 3)]), split_at: 1)
   expect joined(map) == [(Rect(2, 2, 5, 4), 76)]
 }
 
 test "neighbors of different sizes are joined" {
-  map = map_with(repeated(15, [(2, 0)]) + repeated(4, [(0, 0)]), split_at: 4)
+  map = map_of(square(8), repeated(15, [(2, 0)]) + repeated(4, [(0, 0)]), split_at: 4)
   expect unjoined(map, Density { points: 1 }) == [(Rect(2, 0, 3, 1), 3), (Rect(0, 0, 2, 2), 4)]
   expect joined(map, Density { points: 1 }) == [(Rect(0, 0, 3, 2), 7)]
 }
 
 test "the largest count is first, and a tie goes to the lower y and then the lower x" {
-  map = map_with(repeated(10, [(0, 0), (1, 6), (6, 6), (6, 1)]))
+  map = map_of(square(8), repeated(10, [(0, 0), (1, 6), (6, 6), (6, 1)]), split_at: 1)
   expect joined(map)
     == [(Rect(6, 1, 7, 2), 8), (Rect(1, 6, 2, 7), 8), (Rect(6, 6, 7, 7), 8), (Rect(0, 0, 1, 1), 7)]
   expect joined(map, Density { points: 9 }).is_empty()
 }
 
-expect joined(map_with([])).is_empty()
+expect joined(map_of(square(8), [], split_at: 1)).is_empty()
 
 test "a group stays in its cells if its rectangle falls short of the density" {
-  map = map_with(repeated(10, [(0, 0), (1, 0), (0, 1)]))
+  map = map_of(square(8), repeated(10, [(0, 0), (1, 0), (0, 1)]), split_at: 1)
   expect joined(map, Density { points: 7 }) == [(Rect(0, 0, 2, 2), 28)]
 
-  across = map_with(repeated(10, [(1, 1), (2, 1), (1, 2)]))
+  across = map_of(square(8), repeated(10, [(1, 1), (2, 1), (1, 2)]), split_at: 1)
   expect joined(across, Density { points: 25, per_area: 4 }) == [(Rect(1, 1, 3, 3), 25)]
   expect joined(across, Density { points: 2501, per_area: 400 })
     == [(Rect(2, 1, 3, 2), 9), (Rect(1, 2, 2, 3), 9), (Rect(1, 1, 2, 2), 7)]
@@ -93,7 +85,7 @@ test "a group stays in its cells if its rectangle falls short of the density" {
 const bend: List<(Int, Int)> = [(0, 0), (1, 0), (2, 0), (0, 1), (0, 2)]
 
 test "a rectangle takes in another group that's wholly inside it" {
-  map = map_with(repeated(10, bend + [(2, 2)]))
+  map = map_of(square(8), repeated(10, bend + [(2, 2)]), split_at: 1)
   expect unjoined(map).has((Rect(2, 2, 3, 3), 9))
   expect joined(map) == [(Rect(0, 0, 3, 3), 55)]
 }
@@ -101,8 +93,8 @@ test "a rectangle takes in another group that's wholly inside it" {
 test "of two rectangles that overlap, the one with the larger count is used" {
   other_bend = repeated(9, [(4, 4), (3, 4), (2, 4), (4, 3), (4, 2)])
   four = Density { points: 4 }
-  expect joined(map_with(other_bend), four) == [(Rect(2, 2, 5, 5), 38)]
-  expect joined(map_with(repeated(11, bend) + other_bend), four) == [
+  expect joined(map_of(square(8), other_bend, split_at: 1), four) == [(Rect(2, 2, 5, 5), 38)]
+  expect joined(map_of(square(8), repeated(11, bend) + other_bend, split_at: 1), four) == [
     (Rect(0, 0, 3, 3), 51),
     (Rect(4, 2, 5, 3), 9),
     (Rect(2, 4, 3, 5), 9),
@@ -113,14 +105,15 @@ test "of two rectangles that overlap, the one with the larger count is used" {
 }
 
 test "a large hot cell is joined to the small ones in its solid parent" {
-  map = map_with(repeated(12, [(0, 0)]) + repeated(10, bend) + repeated(4, [(3, 3)]), split_at: 4)
+  points = repeated(12, [(0, 0)]) + repeated(10, bend) + repeated(4, [(3, 3)])
+  map = map_of(square(8), points, split_at: 4)
   expect joined(map, Density { points: 2 }) == [(Rect(0, 0, 3, 3), 46)]
   expect joined(map, Density { points: 1 }) == [(Rect(0, 0, 4, 4), 62)]
 }
 
 test "a hot cell that a group's rectangle would cut is in the same box" {
   points = repeated(25, [(1, 0)]) + repeated(4, [(0, 3)]) + repeated(15, [(3, 2)])
-  map = map_with(points + repeated(4, [(2, 0)]), split_at: 4)
+  map = map_of(square(8), points + repeated(4, [(2, 0)]), split_at: 4)
   expect unjoined(map, Density { points: 1 }).has((Rect(0, 2, 2, 4), 4))
   expect joined(map, Density { points: 1 }) == [(Rect(0, 0, 4, 4), 44)]
 }
@@ -128,7 +121,7 @@ test "a hot cell that a group's rectangle would cut is in the same box" {
 test "a rectangle grows to take in a hot cell that it cuts, and is counted as grown" {
   // The bend's rectangle is (2, 2, 5, 5). It cuts the speck's cell, which is in no solid one.
   sides = repeated(12, bend.map(((x, y)) => (x + 2, y + 2)))
-  map = map_with(repeated(12, [(5, 5)]) + sides, split_at: 4)
+  map = map_of(square(8), repeated(12, [(5, 5)]) + sides, split_at: 4)
   expect unjoined(map, Density { points: 1 }).has((Rect(4, 4, 6, 6), 4))
   expect joined(map, Density { points: 1 }) == [(Rect(2, 2, 6, 6), 52)]
 }
@@ -137,7 +130,7 @@ test "a rectangle grows to take in a hot cell that it cuts, and is counted as gr
 const long_bend: List<(Int, Int)> = [(3, 3), (4, 3), (5, 3), (6, 3), (3, 4), (3, 5), (3, 6)]
 
 fn with_long_bend(split_at: Int) -> DensityMap {
-  var map = map_with([], split_at)
+  var map = DensityMap(square(8), node_budget: 100, split_at: split_at)
   for (x, y) in long_bend {
     while map.bounds(Rect(x, y, x + 1, y + 1)).lower < 2 { map.add(Point(x, y)) }
   }
@@ -152,17 +145,17 @@ fn long_bend_cells() -> List<(Rect, Int)> {
 test "a rectangle that falls short doesn't grow, even if it would then meet the density" {
   one = Density { points: 1 }
   var map = with_long_bend(split_at: 16)
-  for _ in 0..20 { map.add(Point(7, 7)) }
+  add_all(edit map, repeated(20, [(7, 7)]))
   expect map.bounds(Rect(3, 3, 7, 7)).lower == 14 and map.bounds(Rect(3, 3, 8, 8)).lower == 34
   expect joined(map, one) == [(Rect(6, 6, 8, 8), 4)] + long_bend_cells()
-  for _ in 0..2 { map.add(Point(3, 3)) }
+  add_all(edit map, repeated(2, [(3, 3)]))
   expect joined(map, one) == [(Rect(3, 3, 8, 8), 36)]
 }
 
 test "a rectangle that falls short once it has grown is left out" {
   one = Density { points: 1 }
   var map = with_long_bend(split_at: 4)
-  for point in repeated(8, [(7, 7)]) + repeated(2, [(3, 3)]) { map.add(point) }
+  add_all(edit map, repeated(8, [(7, 7)]) + repeated(2, [(3, 3)]))
   expect map.bounds(Rect(3, 3, 7, 7)).lower == 16 and map.bounds(Rect(3, 3, 8, 8)).lower == 24
   expect joined(map, one) == [(Rect(3, 3, 4, 4), 4), (Rect(6, 6, 8, 8), 4)] + long_bend_cells()[1..]
   map.add(Point(3, 3))
@@ -182,7 +175,7 @@ test "of two rectangles with the same count and first corner, the one that ends 
     "   #####  ",
   ]
 
-  var map = map_of(Rect(0, 0, 32, 32), 1000, 2, repeated(7, [(4, 4)]))
+  var map = map_of(square(32), repeated(7, [(4, 4)]), node_budget: 1000, split_at: 2)
   for y, row in picture {
     for x, mark in row.bytes {
       unit = Rect(4 + x, 4 + y, 5 + x, 5 + y)
@@ -201,13 +194,13 @@ test "of two rectangles with the same count and first corner, the one that ends 
 test "huge counts are joined in the far corner of the largest region" {
   (least, most) = (Int.min_value(), Int.max_value())
   points = repeated(100, [(least, most - 1), (least, most - 2), (least, most - 3)])
-  map = doubled(map_of(Rect(least, 0, -1, most), 1000, 1, points), 51)
+  map = doubled(map_of(Rect(least, 0, -1, most), points, node_budget: 1000, split_at: 1), 51)
   box = Rect(least, most - 3, least + 1, most)
   expect joined(map) == [(box, map.bounds(box).lower)]
 }
 
 test "each of five buttons gets one box, as in the README" {
-  clicks = map_of(screen, 5000, 16, button_clicks())
+  clicks = map_of(screen, button_clicks(), node_budget: 5000)
   expect unjoined(clicks, Density { points: 4 }).size == 2127
   expect joined(clicks, Density { points: 4 }) == [
     (Rect(580, 700, 700, 740), 38_772),
@@ -219,7 +212,7 @@ test "each of five buttons gets one box, as in the README" {
 }
 
 test "each of five buttons gets one box in a finer map too" {
-  expect joined(map_of(screen, 100_000, 16, button_clicks()), Density { points: 4 }) == [
+  expect joined(map_of(screen, button_clicks(), node_budget: 100_000), Density { points: 4 }) == [
     (Rect(580, 700, 700, 740), 39_041),
     (Rect(420, 700, 540, 740), 38_823),
     (Rect(740, 700, 860, 740), 38_684),

@@ -3,7 +3,7 @@
 import densitymap { Cell, Density, DensityMap, HotSpot, Point, Rect }
 import random
 import ./helpers/plain_geometry { area }
-import ./helpers/samples { map_of, reloaded }
+import ./helpers/samples { map_of, reloaded, square }
 import ./helpers/streams { Few, WideStream }
 
 // How far two rectangles run together in x and in y. A gap between them makes it negative.
@@ -145,9 +145,9 @@ test "tangled groups are joined as in the plain version, in merged and loaded ma
   region = Rect(-3, -2, rng.below(24) - 2, rng.below(24) - 1)
   density = Density { points: 1 + rng.below(8), per_area: 2 }
   (early, late) = (scribbles(region, edit rng), scribbles(region, edit rng))
-  var map = map_of(region, 1 + rng.below(600), 1 + rng.below(8), early)
+  var map = map_of(region, early, node_budget: 1 + rng.below(600), split_at: 1 + rng.below(8))
   expect_joined_well(map, density, early)
-  map.merge(map_of(region, 600, 1, late))
+  map.merge(map_of(region, late, node_budget: 600, split_at: 1))
   expect_joined_well(reloaded(map), density, early + late)
 }
 
@@ -197,7 +197,7 @@ test "patchy crowds are joined as in the plain version" (seed: u32) {
     points += scattered(patch, 1 + rng.below(6), edit rng)
   }
 
-  map = map_of(region, 1 + rng.below(600), 1 + rng.below(12), points)
+  map = map_of(region, points, node_budget: 1 + rng.below(600), split_at: 1 + rng.below(12))
   expect_joined_well(map, Density { points: 1 + rng.below(5) }, points)
 }
 
@@ -209,7 +209,7 @@ test "an even crowd of twice the density is one box, however fine the map" (seed
   density = Density { points: 3 + rng.below(4) }
   clicks = scattered(button, 2 * density.points, edit rng)
   for budget in [1000, 100_000] {
-    map = map_of(Rect(0, 0, 256, 256), budget, 16, clicks)
+    map = map_of(square(256), clicks, budget)
 
     // Cells at its rim are only partly in the crowd.
     core = Rect(x + 4, y + 4, button.x1 - 4, button.y1 - 4)

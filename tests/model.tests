@@ -93,10 +93,10 @@ fn PlainMap.listing(self) -> List<Cell> {
   })
 }
 
-fn plain_of(region: Rect, budget: Int, split_at: Int, points: [Point]) -> PlainMap {
+fn plain_of(region: Rect, points: [Point], node_budget: Int, split_at: Int) -> PlainMap {
   var plain = PlainMap {
     cells: [PlainCell { path: "", rect: region }],
-    budget,
+    budget: node_budget,
     threshold: split_at,
   }
 
@@ -109,26 +109,26 @@ fn expect_agreement(map: DensityMap, plain: PlainMap) {
   expect map.split_threshold == plain.threshold
 }
 
-fn expect_same_as_plain(region: Rect, budget: Int, split_at: Int, points: [Point]) {
+fn expect_same_as_plain(region: Rect, points: [Point], node_budget: Int, split_at: Int) {
   expect_agreement(
-    map_of(region, budget, split_at, points),
-    plain_of(region, budget, split_at, points),
+    map_of(region, points, node_budget, split_at),
+    plain_of(region, points, node_budget, split_at),
   )
 }
 
 test "the cells are those of the plain version" (stream: Stream) {
-  expect_same_as_plain(stream.region(), stream.budget, stream.split_at, stream.points())
+  expect_same_as_plain(stream.region(), stream.points(), stream.budget, stream.split_at)
 }
 
 test "the cells are those of the plain version, in a region of any size" (stream: WideStream) {
   set_time_limit(120s)
-  expect_same_as_plain(stream.region(), stream.budget, stream.split_at, stream.points())
+  expect_same_as_plain(stream.region(), stream.points(), stream.budget, stream.split_at)
 }
 
 test "the cells are those of the plain version, as a large budget fills" {
   set_time_limit(120s)
   parabola = List.filled_by(5000, at => Point(at * 199, at * at / 25))
-  expect_same_as_plain(Rect(0, 0, 1_000_000, 1_000_000), 1500, 1, parabola)
+  expect_same_as_plain(Rect(0, 0, 1_000_000, 1_000_000), parabola, node_budget: 1500, split_at: 1)
 }
 
 test "after each point, no crowded cell is left whole and no light family is left split" (
@@ -151,7 +151,7 @@ test "the cells are those of the plain version, after any mix of adding, merging
 ) {
   var maps = history.empty_maps()
   var plains =
-    history.settings.map(((budget, split_at)) => plain_of(history.region(), budget, split_at, []))
+    history.settings.map(((budget, split_at)) => plain_of(history.region(), [], budget, split_at))
   for (at, step) in history.steps {
     match step {
       :add(burst) => for point in burst.points(history.region()) {
@@ -177,8 +177,8 @@ test "the cells are those of the plain version, after a merge in a region of any
   set_time_limit(120s)
   (region, points) = (stream.region(), stream.points())
   (early, late) = (points[..points.size / 2], points[points.size / 2..])
-  var map = map_of(region, budget, split_at, early)
-  map.merge(map_of(region, stream.budget, stream.split_at, late))
-  plain = plain_of(region, budget, split_at, early)
-  expect_agreement(map, plain.merged_with(plain_of(region, stream.budget, stream.split_at, late)))
+  var map = map_of(region, early, budget, split_at)
+  map.merge(map_of(region, late, stream.budget, stream.split_at))
+  plain = plain_of(region, early, budget, split_at)
+  expect_agreement(map, plain.merged_with(plain_of(region, late, stream.budget, stream.split_at)))
 }

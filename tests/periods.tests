@@ -38,7 +38,7 @@ test "the last hour shows a new storm, and nothing of an old one" {
 fn day_of(budget: Int, split_at: Int, points_in: fn(Int) -> List<Point>) -> DensityMap {
   var day = DensityMap(region, budget)
   for period in 0..288 {
-    day.merge(map_of(region, budget, split_at, points_in(period)))
+    day.merge(map_of(region, points_in(period), budget, split_at))
   }
 
   day

@@ -1,21 +1,19 @@
 import densitymap { BadRaster, DensityMap, Point, Rect }
 import random
-import ./helpers/samples { doubled, seven_in_one_place }
+import ./helpers/samples { add_all, doubled, map_of, repeated, seven_in_one_place, square }
 import ./helpers/streams { Coordinate, Side, Stream, WideStream }
 
 const rounding = 1e-9
 
 test "a cell's points are spread evenly over it, and none fall outside the region" {
-  var map = DensityMap(Rect(0, 0, 4, 2), node_budget: 1)
-  for _ in 0..8 { map.add(Point(0, 0)) }
+  map = map_of(Rect(0, 0, 4, 2), repeated(8, [(0, 0)]), node_budget: 1)
   expect map.raster(Rect(-3, 0, 5, 4), 4, 2).counts == [0.0, 2.0, 4.0, 2.0, 0.0, 0.0, 0.0, 0.0]
 }
 
 test "points that stayed with a parent lean toward where the later ones fell" {
-  var map = DensityMap(Rect(0, 0, 2, 2), node_budget: 5, split_at: 16)
-  for _ in 0..16 { map.add(Point(1, 0)) }
+  var map = map_of(square(2), repeated(16, [(1, 0)]), node_budget: 5, split_at: 16)
   expect map.raster(map.region(), 2, 2).counts == [4.0, 4.0, 4.0, 4.0]
-  for _ in 0..48 { map.add(Point(1, 0)) }
+  add_all(edit map, repeated(48, [(1, 0)]))
   raster = map.raster(map.region(), 2, 2)
   expect raster.counts == [1.0, 61.0, 1.0, 1.0] and raster.at(1, 0) == 61.0
 }
@@ -135,8 +133,7 @@ test "a pixel's estimate is the sum of those of its parts" (
 }
 
 test "points that are known to be in one quarter aren't shared with the others" {
-  var map = DensityMap(Rect(-3, -2, 2, 2), node_budget: 5, split_at: 1)
-  for _ in 0..7 { map.add(Point(-3, -2)) }
+  map = map_of(Rect(-3, -2, 2, 2), repeated(7, [(-3, -2)]), node_budget: 5, split_at: 1)
   expect map.raster(Rect(0, 0, 10, 12), 5, 4).at(0, 0) <= 1.0
 }
 

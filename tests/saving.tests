@@ -1,7 +1,7 @@
 import codec
 import densitymap { BadBytes, Density, DensityMap, Point, Rect }
 import ./helpers/assertions { expect_same }
-import ./helpers/samples { five_in_first_corner, map_of, reloaded, small_map }
+import ./helpers/samples { five_in_first_corner, map_of, reloaded, square }
 import ./helpers/streams { WideStream }
 
 // Stored maps depend on these bytes, which were worked out by another program from the format.
@@ -19,8 +19,8 @@ fn sample_bytes() -> List<u8> {
 
 fn sample_map() -> DensityMap {
   (region, first, last) = (Rect(-3, -2, 1, 4), Point(-3, -2), Point(0, 3))
-  var map = map_of(region, 5, 1, [first, first, first, last])
-  map.merge(map_of(region, 5, 1, [last]))
+  var map = map_of(region, [first, first, first, last], node_budget: 5, split_at: 1)
+  map.merge(map_of(region, [last], node_budget: 5, split_at: 1))
   map
 }
 
@@ -33,7 +33,8 @@ test "a map takes 76 bytes, and 8 for each node" (stream: WideStream) {
 }
 
 test "maps with the same cells have the same bytes, whatever points made them" {
-  other = small_map([Point(3, 3), Point(2, 0), Point(1, 1), Point(0, 1), Point(0, 0)])
+  points = [Point(3, 3), Point(2, 0), Point(1, 1), Point(0, 1), Point(0, 0)]
+  other = map_of(square(4), points, split_at: 2)
   expect other.to_bytes() == five_in_first_corner().to_bytes()
 }
 

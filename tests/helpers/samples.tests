@@ -3,28 +3,36 @@
 import densitymap { DensityMap, Point, Rect }
 import random
 
-pub fn map_of(region: Rect, budget: Int, split_at: Int, points: [Point]) -> DensityMap {
-  var map = DensityMap(region, budget, split_at)
+pub fn square(side: Int) -> Rect { Rect(0, 0, side, side) }
+
+// All the points of one place come before those of the next.
+pub fn repeated(times: Size, places: [(Int, Int)]) -> List<Point> {
+  places.flat_map(((x, y)) => List.filled(times, Point(x, y)))
+}
+
+pub fn add_all(edit map: DensityMap, points: [Point]) {
   for point in points { map.add(point) }
+}
+
+pub fn map_of(
+  region: Rect,
+  points: [Point],
+  node_budget: Int = 100,
+  split_at: Int = 16,
+) -> DensityMap {
+  var map = DensityMap(region, node_budget, split_at)
+  add_all(edit map, points)
   map
 }
 
 // The root holds 2 points, its first quarter holds 2, and the unit cell at (1, 1) holds 3.
-pub fn seven_in_one_place() -> DensityMap {
-  var map = DensityMap(Rect(0, 0, 4, 4), node_budget: 100, split_at: 2)
-  for _ in 0..7 { map.add(Point(1, 1)) }
-  map
+pub fn seven_in_one_place() -> DensityMap { map_of(square(4), repeated(7, [(1, 1)]), split_at: 2) }
+
+pub fn five_in_first_corner(node_budget: Int = 100) -> DensityMap {
+  map_of(square(4), repeated(5, [(0, 0)]), node_budget, split_at: 2)
 }
 
-pub fn small_map(points: [Point], budget: Int = 100) -> DensityMap {
-  map_of(Rect(0, 0, 4, 4), budget, 2, points)
-}
-
-pub fn five_in_first_corner(budget: Int = 100) -> DensityMap {
-  small_map(List.filled(5, Point(0, 0)), budget)
-}
-
-pub fn four_in_last_corner() -> DensityMap { small_map(List.filled(4, Point(3, 3))) }
+pub fn four_in_last_corner() -> DensityMap { map_of(square(4), repeated(4, [(3, 3)]), split_at: 2) }
 
 // The clicks in the README's example of joining.
 pub fn button_clicks() -> List<Point> {

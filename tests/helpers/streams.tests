@@ -28,7 +28,7 @@ pub fn Stream.points(self) -> List<Point> { @bursts.flat_map(burst => burst.poin
 
 pub fn Stream.empty_map(self) -> DensityMap { DensityMap(@region(), @budget, @split_at) }
 
-pub fn Stream.full_map(self) -> DensityMap { map_of(@region(), @budget, @split_at, @points()) }
+pub fn Stream.full_map(self) -> DensityMap { map_of(@region(), @points(), @budget, @split_at) }
 
 type Which = Int where 0 <= it < 3
 pub type Step = add(Burst) | take_in(Which) | reload
@@ -85,4 +85,4 @@ pub fn WideStream.points(self) -> List<Point> {
   points + [Point(x0, y0), Point(x1 - 1, y1 - 1)]
 }
 
-pub fn WideStream.full_map(self) -> DensityMap { map_of(@region(), @budget, @split_at, @points()) }
+pub fn WideStream.full_map(self) -> DensityMap { map_of(@region(), @points(), @budget, @split_at) }
