@@ -111,7 +111,7 @@ test "a large hot cell is joined to the small ones in its solid parent" {
   expect joined(map, Density { points: 1 }) == [(Rect(0, 0, 4, 4), 62)]
 }
 
-test "a hot cell that a group's rectangle would cut is in the same box" {
+test "a wide group takes in a large hot cell that has no hot neighbor" {
   points = repeated(25, [(1, 0)]) + repeated(4, [(0, 3)]) + repeated(15, [(3, 2)])
   map = map_of(square(8), points + repeated(4, [(2, 0)]), split_at: 4)
   expect unjoined(map, Density { points: 1 }).has((Rect(0, 2, 2, 4), 4))

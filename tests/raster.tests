@@ -1,9 +1,19 @@
-import densitymap { BadRaster, DensityMap, Point, Rect }
+import densitymap { BadRaster, DensityMap, Point, Raster, Rect }
 import random
 import ./helpers/samples { add_all, doubled, map_of, repeated, seven_in_one_place, square }
 import ./helpers/streams { Coordinate, Side, Stream, WideStream }
 
 const rounding = 1e-9
+
+fn expect_total(raster: Raster, total: Int) {
+  var sum = 0.0
+  for count in raster.counts {
+    expect count >= 0.0
+    sum += count
+  }
+
+  expect (sum - F64(total)).abs() <= rounding
+}
 
 test "a cell's points are spread evenly over it, and none fall outside the region" {
   map = map_of(Rect(0, 0, 4, 2), repeated(8, [(0, 0)]), node_budget: 1)
@@ -20,9 +30,7 @@ test "points that stayed with a parent lean toward where the later ones fell" {
 
 test "a raster of the region adds up to the total" (stream: Stream, columns: Side, rows: Side) {
   map = stream.full_map()
-  var sum = 0.0
-  for count in map.raster(map.region(), columns, rows).counts { sum += count }
-  expect (sum - F64(map.total())).abs() <= rounding
+  expect_total(map.raster(map.region(), columns, rows), map.total())
 }
 
 test "each pixel's estimate is within its bounds" (stream: Stream, x: Coordinate, y: Coordinate) {
@@ -41,15 +49,12 @@ test "a merged map's raster adds up to the total, with each pixel within its bou
 ) {
   map = doubled(stream.full_map(), 2)
   raster = map.raster(map.region(), stream.width, stream.height)
-  var sum = 0.0
+  expect_total(raster, map.total())
   for at, count in raster.counts {
     (x, y) = (map.region().x0 + at % stream.width, map.region().y0 + at / stream.width)
     bounds = map.bounds(Rect(x, y, x + 1, y + 1))
     expect F64(bounds.lower) - rounding <= count <= F64(bounds.upper) + rounding
-    sum += count
   }
-
-  expect (sum - F64(map.total())).abs() <= rounding
 }
 
 test "a raster of a region of any size adds up to the total" (
@@ -60,13 +65,7 @@ test "a raster of a region of any size adds up to the total" (
   map = stream.full_map()
   everything = Rect(Int.min_value(), Int.min_value(), Int.max_value(), Int.max_value())
   for view in [map.region(), everything] {
-    var sum = 0.0
-    for count in map.raster(view, columns, rows).counts {
-      expect count >= 0.0
-      sum += count
-    }
-
-    expect (sum - F64(map.total())).abs() <= rounding
+    expect_total(map.raster(view, columns, rows), map.total())
   }
 }
 

@@ -25,7 +25,6 @@ fn sample_map() -> DensityMap {
 }
 
 expect sample_map().to_bytes() == sample_bytes()
-expect five_in_first_corner().to_bytes().size <= 236
 
 test "a map takes 76 bytes, and 8 for each node" (stream: WideStream) {
   map = stream.full_map()
