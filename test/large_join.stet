@@ -1,8 +1,7 @@
 // Joins over 100,000 hot spots, in layouts that would each be slow for some way of doing it.
 
 import densitymap { Density, DensityMap, HotSpot, Point, Rect }
-
-data Mismatch { what: Text }
+import ./helpers/checking { check, time_of }
 
 // Adds points at each chosen unit of an area, row by row.
 fn filled(
@@ -23,14 +22,13 @@ fn filled(
 
 fn join(name: Str, map: DensityMap, from: Int, to: Int, per_area: Int = 1) -> List<HotSpot> {
   density = Density { points: 1, per_area }
-  start = Clock.monotonic()
-  spots = map.joined_hot_spots(density)
-  elapsed = Clock.monotonic() - start
+  var spots = List<HotSpot>()
+  elapsed = time_of(() => spots = map.joined_hot_spots(density))
   cells = map.hot_spots(density)
   Console.print("{name}: {cells.size} hot spots became {spots.size} in {elapsed}")
 
-  if cells.size != from or spots.size != to { fail Mismatch { what: "the hot spots of {name}" } }
-  if elapsed > 1s * cells.size / 100_000 { fail Mismatch { what: "the time for {name}" } }
+  check("the hot spots of {name}", cells.size == from and spots.size == to)
+  check("the time for {name}", elapsed <= 1s * cells.size / 100_000)
   spots
 }
 
@@ -38,9 +36,7 @@ fn one_block() {
   empty = DensityMap(Rect(0, 0, 512, 512), node_budget: 2_000_000, split_at: 1)
   block = Rect(0, 0, 400, 300)
   spots = join("a block", filled(empty, block, 10, (_, _) => true), from: 120_000, to: 1)
-  if spots != [HotSpot { rect: block, guaranteed: 1_199_882 }] {
-    fail Mismatch { what: "the block's hot spot" }
-  }
+  check("the block's hot spot", spots == [HotSpot { rect: block, guaranteed: 1_199_882 }])
 }
 
 fn many_groups() {

@@ -1,12 +1,12 @@
-// Merges, saves and loads maps with a million nodes, and ones with huge totals.
+// Checks that merging is right and quick at full size: with a million nodes, which it also saves
+// and loads, with huge totals, for small maps into large receivers, and for a month of periods.
 
 import densitymap { DensityMap, Point, Rect }
 import random
+import ./helpers/checking { check, time_of }
 
 const budget = 1_000_000
 const side = 1 << 20
-
-data Mismatch { what: Text }
 
 fn scattered(seed: u32) -> DensityMap {
   var map = DensityMap(Rect(0, 0, side, side), budget, split_at: 1), rng = random.new(seed)
@@ -14,36 +14,30 @@ fn scattered(seed: u32) -> DensityMap {
   map
 }
 
-fn timed<E>(what: Str, action: fn() fails E) -> Duration fails E {
-  start = Clock.monotonic()
-  action()
-  elapsed = Clock.monotonic() - start
-  Console.print("{what}: {elapsed}")
-  elapsed
-}
-
 fn many_nodes() {
   var map = scattered(1), bytes = List<u8>()
   other = scattered(2)
   total = map.total() + other.total()
-  _ = timed("merge", () => map.merge(other))
+  merging = time_of(() => map.merge(other))
   cells = map.cells()
-  if cells.sum(cell => cell.count) != total { fail Mismatch { what: "the total" } }
-  if not (budget / 2 <= cells.size <= budget) { fail Mismatch { what: "the number of nodes" } }
+  check("the total", cells.sum(cell => cell.count) == total)
+  check("the number of nodes", budget / 2 <= cells.size <= budget)
 
-  _ = timed("save {cells.size} nodes", () => bytes = map.to_bytes())
-  _ = timed("load {bytes.size} bytes", () => map = DensityMap.from_bytes(bytes))
-  if map.cells() != cells { fail Mismatch { what: "the loaded cells" } }
+  saving = time_of(() => bytes = map.to_bytes())
+  loading = time_of(() => map = DensityMap.from_bytes(bytes))
+  Console.print("{cells.size} nodes: merge {merging}, save {saving}, load {loading}")
+  check("the loaded cells", map.cells() == cells)
 }
 
 fn many_points() {
   var map = DensityMap(Rect(0, 0, 4, 4), node_budget: 100, split_at: 2)
   for _ in 0..5 { map.add(Point(0, 0)) }
-  elapsed = timed("double 57 times", () => {
+  elapsed = time_of(() => {
     for _ in 0..57 { map.merge(copy map) }
   })
 
-  if map.total() != 5 << 57 or elapsed >= 1s { fail Mismatch { what: "doubling" } }
+  Console.print("double 57 times: {elapsed}")
+  check("doubling", map.total() == 5 << 57 and elapsed < 1s)
 }
 
 fn storm(edit rng: random.Rng) -> DensityMap {
@@ -57,22 +51,17 @@ fn many_periods() {
   var month = DensityMap(Rect(0, 0, side, side), budget), rng = random.new(1), elapsed = 0s
   for done in 0..8640 {
     period = storm(edit rng)
-    start = Clock.monotonic()
-    month.merge(period)
-    elapsed += Clock.monotonic() - start
-    if elapsed > 30s {
-      fail Mismatch { what: "the time for a month, after {done} periods" }
-    }
+    elapsed += time_of(() => month.merge(period))
+    check("the time for a month, after {done} periods", elapsed <= 30s)
   }
 
   Console.print("merge a month: {elapsed}")
-  if (month.total(), month.node_count, month.split_threshold) != (17_280_000, 998_937, 45) {
-    fail Mismatch { what: "the month's counts" }
-  }
+  check(
+    "the month's counts",
+    (month.total(), month.node_count, month.split_threshold) == (17_280_000, 998_937, 45),
+  )
 
-  if not month.to_bytes().ends_with([0xA2, 0xC8, 0x15, 0x90]) {
-    fail Mismatch { what: "the month's bytes" }
-  }
+  check("the month's bytes", month.to_bytes().ends_with([0xA2, 0xC8, 0x15, 0x90]))
 }
 
 // It may be empty, one heavy cell, a deep crowd or a wide scatter.
@@ -91,15 +80,11 @@ fn take_in_small_maps(name: Str, take map: DensityMap) {
   var rng = random.new(3), time_left = 500ms
   for _ in 0..3000 {
     other = any_small_map(edit rng)
-    start = Clock.monotonic()
-    map.merge(other)
-    time_left += 5us * other.node_count - (Clock.monotonic() - start)
-    if time_left < 0s {
-      fail Mismatch { what: "the time for small merges into {name}" }
-    }
+    time_left += 5us * other.node_count - time_of(() => map.merge(other))
+    check("the time for small merges into {name}", time_left >= 0s)
   }
 
-  if map.split_threshold != threshold { fail Mismatch { what: "the threshold of {name}" } }
+  check("the threshold of {name}", map.split_threshold == threshold)
 }
 
 // How a receiver came by its cells mustn't matter.

@@ -2,6 +2,7 @@
 
 import densitymap { Density, DensityMap, Point, Rect }
 import random
+import ./helpers/checking { check, time_of }
 
 const points = 5_000_000
 const budget = 20_000
@@ -11,8 +12,6 @@ const pixel_side = side / pixels
 const rounding = 1e-3
 
 type Shape = even | cluster | diagonal | one_place | moving
-
-data Mismatch { what: Text }
 
 fn point_of(shape: Shape, index: Int, edit rng: random.Rng) -> Point {
   x = rng.below(side)
@@ -33,13 +32,12 @@ fn compare(map: DensityMap, exact: [Int]) -> F64 {
   for at, count in exact {
     (x, y) = (at % pixels * pixel_side, at / pixels * pixel_side)
     bounds = map.bounds(Rect(x, y, x + pixel_side, y + pixel_side))
-    if count < bounds.lower or count > bounds.upper {
-      fail Mismatch { what: "bounds of pixel {at}" }
-    }
+    check("bounds of pixel {at}", bounds.lower <= count <= bounds.upper)
 
-    if not (F64(bounds.lower) - rounding <= raster.counts[at] <= F64(bounds.upper) + rounding) {
-      fail Mismatch { what: "the estimate of pixel {at}" }
-    }
+    check(
+      "the estimate of pixel {at}",
+      F64(bounds.lower) - rounding <= raster.counts[at] <= F64(bounds.upper) + rounding,
+    )
 
     misplaced += max(raster.counts[at] - F64(count), 0.0)
   }
@@ -51,31 +49,32 @@ fn compare(map: DensityMap, exact: [Int]) -> F64 {
 fn check_screen_total(map: DensityMap) {
   var sum = 0.0
   for count in map.raster(map.region(), 1920, 1080).counts { sum += count }
-  if not ((sum - F64(points)).abs() <= rounding) { fail Mismatch { what: "the raster's total" } }
+  check("the raster's total", (sum - F64(points)).abs() <= rounding)
 }
 
 fn run(shape: Shape) {
   var map = DensityMap(Rect(0, 0, side, side), budget)
   var rng = random.new(7), exact = List.filled(pixels * pixels, 0)
-  start = Clock.monotonic()
-  for index in 0..points {
-    point = point_of(shape, index, edit rng)
-    map.add(point)
-    exact[point.y / pixel_side * pixels + point.x / pixel_side] += 1
-  }
+  elapsed = time_of(() => {
+    for index in 0..points {
+      point = point_of(shape, index, edit rng)
+      map.add(point)
+      exact[point.y / pixel_side * pixels + point.x / pixel_side] += 1
+    }
+  })
 
-  elapsed = Clock.monotonic() - start
   misplaced = compare(map, exact)
   Console.print(
     "{shape.name}: {elapsed.ms()} ms, {map.node_count} nodes, threshold {map.split_threshold}, {(misplaced * 100.0).to_fixed(2)}% misplaced"
   )
 
-  if map.cells().sum(cell => cell.count) != points { fail Mismatch { what: "the total" } }
-  if map.hot_spots(Density { points, per_area: side * side }).is_empty() {
-    fail Mismatch { what: "no cell has the mean density" }
-  }
+  check("the total", map.cells().sum(cell => cell.count) == points)
+  check(
+    "a cell with the mean density",
+    not map.hot_spots(Density { points, per_area: side * side }).is_empty(),
+  )
 
-  if misplaced > 0.001 { fail Mismatch { what: "the raster" } }
+  check("the raster", misplaced <= 0.001)
   check_screen_total(map)
 }
 
