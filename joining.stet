@@ -4,7 +4,7 @@ import ./geometry { Rect, around, encloses, overlaps }
 import ./hot_spots { Density, is_dense, meets, smallest_dense }
 import ./lower_counts
 import ./neighbors
-import ./quadtree { Node, count_enclosed }
+import ./quadtree { Cell, Node, count_enclosed }
 import ./rect_index { RectIndex, cuts_none, holds }
 
 // A rectangle, which needn't be a cell, and the points that are certainly in it.
@@ -36,16 +36,36 @@ pub fn find(root: Node, density: Density) -> List<HotSpot> {
   claim every at in 1..result.size { comes_before(result[at - 1], result[at]) }
 
   cells = hot_spots.find(root, density)
-    .map(cell => HotSpot { rect: cell.rect, guaranteed: cell.guaranteed })
-  cell_index = RectIndex(cells.map(cell => cell.rect))
-  boxes = dense_boxes(root, cells, cell_index, density)
-  ranked(cover(cells, cell_index, ranked(boxes)))
+  hot_cells = RectIndex(cells.map(cell => cell.rect))
+
+  // A rectangle has to meet the density both before and after it grows.
+  offers = hot_among(root, offered_rects(root, hot_cells, density), density)
+  grown = hot_among(root, offers.map(offer => hot_cells.grown(offer.rect)), density)
+  boxes = without_overlaps(ranked(grown))
+
+  // No box cuts a hot cell, so those that it overlaps are wholly inside it.
+  boxed = Set.of(boxes.flat_map(box => hot_cells.overlapping(box.rect)))
+  ranked(boxes + spots_except(cells, boxed))
 }
 
-spec fn indexes(index: RectIndex, cells: [HotSpot]) -> Bool {
-  every rect: Rect {
-    holds(index, rect) == any cell in cells { cell.rect == rect }
+// Makes a hot spot of each cell that isn't in a box.
+fn spots_except(cells: [Cell], boxed: Set<Rect>) -> List<HotSpot> {
+  cells
+    .map(cell => HotSpot { rect: cell.rect, guaranteed: cell.guaranteed })
+    .filter(spot => not boxed.has(spot.rect))
+}
+
+// The smallest rectangle around each group or wide group of two or more cells.
+fn offered_rects(root: Node, hot_cells: RectIndex, density: Density) -> List<Rect> {
+  proved require every cell: Rect {
+    if holds(hot_cells, cell) { encloses(root.tile, cell) }
   }
+
+  claim every rect in result { encloses(root.tile, rect) and not rect.is_empty() }
+
+  groups =
+    neighbors.groups(hot_cells.overlapping(root.tile)) + wide_groups(root, hot_cells, density)
+  groups.filter_map(group => if group.size >= 2 { around(group) } else { none })
 }
 
 // Lists the reaches of a family's hot cells, and returns whether the node itself is a hot cell. A
@@ -71,14 +91,14 @@ fn list_reaches(node: Node, density: Density, edit reaches: List<Rect>) -> Bool 
 
 // Groups the hot cells whose reaches are the same or are neighbors, and so on in turn. That keeps a
 // crowd together where some of its cells fall short by chance.
-fn wide_groups(root: Node, cell_index: RectIndex, density: Density) -> List<List<Rect>> {
+fn wide_groups(root: Node, hot_cells: RectIndex, density: Density) -> List<List<Rect>> {
   claim every group in result {
-    every cell in group { holds(cell_index, cell) }
+    every cell in group { holds(hot_cells, cell) and not cell.is_empty() }
   }
 
   var reaches = List<Rect>()
   _ = list_reaches(root, density, edit reaches)
-  neighbors.groups(reaches).map(group => group.flat_map(reach => cell_index.overlapping(reach)))
+  neighbors.groups(reaches).map(group => group.flat_map(reach => hot_cells.overlapping(reach)))
 }
 
 // Those of the rectangles that meet the density, each once.
@@ -93,26 +113,6 @@ fn hot_among(root: Node, rects: [Rect], density: Density) -> List<HotSpot> {
   }
 
   spots
-}
-
-// The rectangle around each group or wide group of two or more cells, grown until it cuts no cell.
-// It has to meet the density both before and after it grows.
-fn dense_boxes(
-  root: Node,
-  cells: [HotSpot],
-  cell_index: RectIndex,
-  density: Density,
-) -> List<HotSpot> {
-  proved require every cell in cells { encloses(root.tile, cell.rect) and not cell.rect.is_empty() }
-  proved require indexes(cell_index, cells)
-  claim every box in result {
-    is_hot(box, root, density) and cuts_none(box.rect, cell_index)
-  }
-
-  groups = neighbors.groups(cells.map(cell => cell.rect)) + wide_groups(root, cell_index, density)
-  offers = groups.filter_map(group => if group.size >= 2 { around(group) } else { none })
-  grown = hot_among(root, offers, density).map(offer => cell_index.grown(offer.rect))
-  hot_among(root, grown, density)
 }
 
 fn ranked(take spots: List<HotSpot>) -> List<HotSpot> {
@@ -130,53 +130,30 @@ spec fn is_obstructed(box: HotSpot, earlier: [HotSpot], taken: [HotSpot]) -> Boo
   any other in earlier { taken.has(other) and overlaps(box.rect, other.rect) }
 }
 
-// Takes each box in turn, unless it overlaps one that's taken. Then it takes the cells that are in
-// none of those.
-fn cover(cells: [HotSpot], cell_index: RectIndex, boxes: [HotSpot]) -> List<HotSpot> {
-  proved require are_apart(cells), indexes(cell_index, cells)
-  proved require every box in boxes { cuts_none(box.rect, cell_index) }
+// Takes each box in turn, unless it overlaps one that's taken.
+fn without_overlaps(boxes: [HotSpot]) -> List<HotSpot> {
   claim are_apart(result)
-  claim every spot in result { cells.has(spot) or boxes.has(spot) }
-  claim every cell in cells {
-    any spot in result { encloses(spot.rect, cell.rect) }
-  }
+  claim every spot in result { boxes.has(spot) }
 
   // A box only ever gives way to an earlier box.
   claim every at, box in boxes { result.has(box) or is_obstructed(box, boxes[..at], result) }
 
-  box_index = RectIndex(boxes.map(box => box.rect))
-  var taken = List<HotSpot>(), overlapped = Set<Rect>()
+  index = RectIndex(boxes.map(box => box.rect))
+  var taken = List<HotSpot>(), obstructed = Set<Rect>()
   for at, box in boxes {
     invariant are_apart(taken) and every spot in taken { boxes[..at].has(spot) }
     invariant every done in 0..at {
       taken.has(boxes[done]) or is_obstructed(boxes[done], boxes[..done], taken)
     }
 
-    invariant every spot in taken {
-      every other in boxes {
-        if overlaps(spot.rect, other.rect) { overlapped.has(other.rect) }
-      }
+    invariant every other in boxes {
+      obstructed.has(other.rect) == any spot in taken { overlaps(spot.rect, other.rect) }
     }
 
-    invariant every spot in taken {
-      every cell in cells {
-        if overlaps(spot.rect, cell.rect) {
-          overlapped.has(cell.rect) and encloses(spot.rect, cell.rect)
-        }
-      }
-    }
-
-    invariant every rect: Rect {
-      if overlapped.has(rect) {
-        any spot in taken { overlaps(spot.rect, rect) }
-      }
-    }
-
-    if overlapped.has(box.rect) { continue }
+    if obstructed.has(box.rect) { continue }
     taken.push(box)
-    overlapped.extend(cell_index.overlapping(box.rect))
-    overlapped.extend(box_index.overlapping(box.rect))
+    obstructed.extend(index.overlapping(box.rect))
   }
 
-  taken + cells.filter(cell => not overlapped.has(cell.rect))
+  taken
 }
