@@ -50,17 +50,28 @@ fn collect(node: Node, density: Density, edit spots: List<Cell>) {
   }
 }
 
-// Returns them densest first.
+// Returns the hot cells in the tree's order, so that all those of one quarter come before those of
+// the next.
+pub fn hot_cells(root: Node, density: Density) -> List<Cell> {
+  claim result == smallest_dense(root, density)
+  claim every spot in result { is_certain(spot, root, density) }
+  claim are_apart(result)
+
+  var spots = List<Cell>()
+  collect(root, density, edit spots)
+  proof all_are_certain(root, density)
+  proof none_overlap(root, density)
+  spots
+}
+
+// Returns the hot cells densest first.
 pub fn find(root: Node, density: Density) -> List<Cell> {
   claim is_permutation(result, smallest_dense(root, density))
   claim every spot in result { is_certain(spot, root, density) }
   claim are_apart(result)
   claim every at in 1..result.size { per_unit(result[at - 1]) >= per_unit(result[at]) }
 
-  var spots = List<Cell>()
-  collect(root, density, edit spots)
-  proof all_are_certain(root, density)
-  proof none_overlap(root, density)
+  var spots = hot_cells(root, density)
   spots.sort_by(spot => -rough_density(spot))
 
   prove every spot in spots { not rough_density(spot).is_nan() } by {

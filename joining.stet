@@ -1,9 +1,10 @@
-// Puts one rectangle in the place of each group of nearby hot spots, wherever it can.
+// Puts one rectangle, or box, in the place of each group of nearby hot cells, wherever it can.
+// NOTES.md has the rules.
 
-import ./geometry { Rect, around, encloses, overlaps }
+import ./geometry { Rect, encloses, overlaps }
+import ./grouping { offered_rects }
 import ./hot_spots { Density, is_dense, meets, smallest_dense }
 import ./lower_counts
-import ./neighbors
 import ./quadtree { Cell, Node, count_enclosed }
 import ./rect_index { RectIndex, cuts_none, holds }
 
@@ -35,16 +36,16 @@ pub fn find(root: Node, density: Density) -> List<HotSpot> {
   claim are_apart(result)
   claim every at in 1..result.size { comes_before(result[at - 1], result[at]) }
 
-  cells = hot_spots.find(root, density)
-  hot_cells = RectIndex(cells.map(cell => cell.rect))
+  cells = hot_spots.hot_cells(root, density)
+  index = RectIndex(cells.map(cell => cell.rect))
 
   // A rectangle has to meet the density both before and after it grows.
-  offers = hot_among(root, offered_rects(root, hot_cells, density), density)
-  grown = hot_among(root, offers.map(offer => hot_cells.grown(offer.rect)), density)
+  offers = hot_among(root, offered_rects(root, cells, density), density)
+  grown = hot_among(root, offers.map(offer => index.grown(offer.rect)), density)
   boxes = without_overlaps(ranked(grown))
 
   // No box cuts a hot cell, so those that it overlaps are wholly inside it.
-  boxed = Set.of(boxes.flat_map(box => hot_cells.overlapping(box.rect)))
+  boxed = Set.of(boxes.flat_map(box => index.overlapping(box.rect)))
   ranked(boxes + spots_except(cells, boxed))
 }
 
@@ -53,52 +54,6 @@ fn spots_except(cells: [Cell], boxed: Set<Rect>) -> List<HotSpot> {
   cells
     .map(cell => HotSpot { rect: cell.rect, guaranteed: cell.guaranteed })
     .filter(spot => not boxed.has(spot.rect))
-}
-
-// The smallest rectangle around each group or wide group of two or more cells.
-fn offered_rects(root: Node, hot_cells: RectIndex, density: Density) -> List<Rect> {
-  proved require every cell: Rect {
-    if holds(hot_cells, cell) { encloses(root.tile, cell) }
-  }
-
-  claim every rect in result { encloses(root.tile, rect) and not rect.is_empty() }
-
-  groups =
-    neighbors.groups(hot_cells.overlapping(root.tile)) + wide_groups(root, hot_cells, density)
-  groups.filter_map(group => if group.size >= 2 { around(group) } else { none })
-}
-
-// Lists the reaches of a family's hot cells, and returns whether the node itself is a hot cell. A
-// hot cell's reach is the largest solid cell that it's in, or else itself.
-fn list_reaches(node: Node, density: Density, edit reaches: List<Rect>) -> Bool {
-  found_before = reaches.size
-  var has_hot_quarter = false
-  for child in node.children {
-    if list_reaches(child, density, edit reaches) { has_hot_quarter = true }
-  }
-
-  if not is_dense(node.weight, node.tile, density) { return false }
-  is_hot_cell = reaches.size == found_before
-  is_solid =
-    has_hot_quarter and node.children.all(child => child.weight >= 1 or child.tile.is_empty())
-  if is_hot_cell or is_solid {
-    reaches.truncate(found_before)
-    reaches.push(node.tile)
-  }
-
-  is_hot_cell
-}
-
-// Groups the hot cells whose reaches are the same or are neighbors, and so on in turn. That keeps a
-// crowd together where some of its cells fall short by chance.
-fn wide_groups(root: Node, hot_cells: RectIndex, density: Density) -> List<List<Rect>> {
-  claim every group in result {
-    every cell in group { holds(hot_cells, cell) and not cell.is_empty() }
-  }
-
-  var reaches = List<Rect>()
-  _ = list_reaches(root, density, edit reaches)
-  neighbors.groups(reaches).map(group => group.flat_map(reach => hot_cells.overlapping(reach)))
 }
 
 // Those of the rectangles that meet the density, each once.
