@@ -50,6 +50,13 @@ pub proof fn overlapping_shares_a_point(a: Rect, b: Rect, point: Point) {
   claim if a.has(point) and b.has(point) { overlaps(a, b) }
 }
 
+// Whether no two of the items' rectangles overlap.
+pub spec fn are_apart<T: Exact>(items: [T], rect_of: fn(T) -> Rect) -> Bool {
+  every i in 0..items.size {
+    every j in 0..items.size { i == j or not overlaps(rect_of(items[i]), rect_of(items[j])) }
+  }
+}
+
 // Whether each side of a box is in line with that side of one of the rectangles.
 pub spec fn has_sides_from(box: Rect, rects: [Rect]) -> Bool {
   (any rect in rects { rect.x0 == box.x0 })

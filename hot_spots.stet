@@ -1,7 +1,7 @@
 // Finds the smallest cells that are certainly dense.
 
 import ./cell_proofs { inside_one_quarter }
-import ./geometry { Rect, Tile, area, encloses, overlaps }
+import ./geometry { Rect, Tile, are_apart, area, encloses, overlaps }
 import ./quadtree { Cell, Node, count_enclosed, whole_families }
 
 // So many points for each `per_area` square units. It's a fraction so that comparisons are exact.
@@ -55,7 +55,7 @@ fn collect(node: Node, density: Density, edit spots: List<Cell>) {
 pub fn hot_cells(root: Node, density: Density) -> List<Cell> {
   claim result == smallest_dense(root, density)
   claim every spot in result { is_certain(spot, root, density) }
-  claim are_apart(result)
+  claim are_apart(result, spot => spot.rect)
 
   var spots = List<Cell>()
   collect(root, density, edit spots)
@@ -68,7 +68,7 @@ pub fn hot_cells(root: Node, density: Density) -> List<Cell> {
 pub fn find(root: Node, density: Density) -> List<Cell> {
   claim is_permutation(result, smallest_dense(root, density))
   claim every spot in result { is_certain(spot, root, density) }
-  claim are_apart(result)
+  claim are_apart(result, spot => spot.rect)
   claim every at in 1..result.size { per_unit(result[at - 1]) >= per_unit(result[at]) }
 
   var spots = hot_cells(root, density)
@@ -118,16 +118,10 @@ proof fn all_are_certain(node: Node, density: Density) {
   }
 }
 
-spec fn are_apart(spots: [Cell]) -> Bool {
-  every i in 0..spots.size {
-    every j in 0..spots.size { i == j or not overlaps(spots[i].rect, spots[j].rect) }
-  }
-}
-
 // Each quarter's spots lie inside it, and no two quarters overlap.
 proof fn none_overlap(node: Node, density: Density) {
   claim every spot in smallest_dense(node, density) { encloses(node.tile, spot.rect) }
-  claim are_apart(smallest_dense(node, density))
+  claim are_apart(smallest_dense(node, density), spot => spot.rect)
 
   if not node.children.is_empty() {
     none_overlap(node.children[0], density)
@@ -146,10 +140,10 @@ proof fn none_overlap(node: Node, density: Density) {
 }
 
 proof fn stay_apart(first: [Cell], second: [Cell]) {
-  require are_apart(first), are_apart(second)
+  require are_apart(first, spot => spot.rect), are_apart(second, spot => spot.rect)
   require every a in first {
     every b in second { not overlaps(a.rect, b.rect) }
   }
 
-  claim are_apart(first + second)
+  claim are_apart(first + second, spot => spot.rect)
 }

@@ -1,7 +1,7 @@
 // Puts one rectangle, or box, in the place of each group of nearby hot cells, wherever it can.
 // NOTES.md has the rules.
 
-import ./geometry { Rect, encloses, overlaps }
+import ./geometry { Rect, are_apart, encloses, overlaps }
 import ./grouping { offered_rects }
 import ./hot_spots { Density, is_dense, meets, smallest_dense }
 import ./lower_counts
@@ -16,15 +16,11 @@ spec fn is_hot(spot: HotSpot, root: Node, density: Density) -> Bool {
   spot.guaranteed == count_enclosed(root, spot.rect) and meets(density, spot.guaranteed, spot.rect)
 }
 
-spec fn are_apart(spots: [HotSpot]) -> Bool {
-  every i in 0..spots.size {
-    every j in 0..spots.size { i == j or not overlaps(spots[i].rect, spots[j].rect) }
-  }
-}
-
+// `y1` only ever decides between offers, since two rectangles with the same first corner overlap.
 pub spec fn comes_before(a: HotSpot, b: HotSpot) -> Bool {
   if a.guaranteed != b.guaranteed { return a.guaranteed > b.guaranteed }
-  if a.rect.y0 != b.rect.y0 { a.rect.y0 < b.rect.y0 } else { a.rect.x0 < b.rect.x0 }
+  if a.rect.y0 != b.rect.y0 { return a.rect.y0 < b.rect.y0 }
+  if a.rect.x0 != b.rect.x0 { a.rect.x0 < b.rect.x0 } else { a.rect.y1 < b.rect.y1 }
 }
 
 pub fn find(root: Node, density: Density) -> List<HotSpot> {
@@ -33,7 +29,7 @@ pub fn find(root: Node, density: Density) -> List<HotSpot> {
   }
 
   claim every spot in result { is_hot(spot, root, density) }
-  claim are_apart(result)
+  claim are_apart(result, spot => spot.rect)
   claim every at in 1..result.size { comes_before(result[at - 1], result[at]) }
 
   cells = hot_spots.hot_cells(root, density)
@@ -73,10 +69,9 @@ fn hot_among(root: Node, rects: [Rect], density: Density) -> List<HotSpot> {
 fn ranked(take spots: List<HotSpot>) -> List<HotSpot> {
   proved require every spot in spots { spot.guaranteed >= 0 }
   claim is_permutation(result, old spots)
-  claim if are_apart(old spots) { are_apart(result) }
+  claim if are_apart(old spots, spot => spot.rect) { are_apart(result, spot => spot.rect) }
   claim every at in 1..result.size { not comes_before(result[at], result[at - 1]) }
 
-  // Two offered boxes can have the same count and the same first corner.
   spots.sort_by(spot => (-spot.guaranteed, spot.rect.y0, spot.rect.x0, spot.rect.y1))
   spots
 }
@@ -87,7 +82,7 @@ spec fn is_obstructed(box: HotSpot, earlier: [HotSpot], taken: [HotSpot]) -> Boo
 
 // Takes each box in turn, unless it overlaps one that's taken.
 fn without_overlaps(boxes: [HotSpot]) -> List<HotSpot> {
-  claim are_apart(result)
+  claim are_apart(result, spot => spot.rect)
   claim every spot in result { boxes.has(spot) }
 
   // A box only ever gives way to an earlier box.
@@ -96,7 +91,7 @@ fn without_overlaps(boxes: [HotSpot]) -> List<HotSpot> {
   index = RectIndex(boxes.map(box => box.rect))
   var taken = List<HotSpot>(), obstructed = Set<Rect>()
   for at, box in boxes {
-    invariant are_apart(taken) and every spot in taken { boxes[..at].has(spot) }
+    invariant are_apart(taken, spot => spot.rect) and every spot in taken { boxes[..at].has(spot) }
     invariant every done in 0..at {
       taken.has(boxes[done]) or is_obstructed(boxes[done], boxes[..done], taken)
     }
