@@ -34,6 +34,8 @@ pub fn find(root: Node, density: Density) -> List<HotSpot> {
 
   cells = hot_spots.hot_cells(root, density)
   index = RectIndex(cells.map(cell => cell.rect))
+  prove every cell in cells { holds(index, cell.rect) }
+  prove cuts_none(root.tile, index)
 
   // A rectangle has to meet the density both before and after it grows.
   offers = hot_among(root, offered_rects(root, cells, density), density)
@@ -41,15 +43,17 @@ pub fn find(root: Node, density: Density) -> List<HotSpot> {
   boxes = without_overlaps(ranked(grown))
 
   // No box cuts a hot cell, so those that it overlaps are wholly inside it.
-  boxed = Set.of(boxes.flat_map(box => index.overlapping(box.rect)))
-  ranked(boxes + spots_except(cells, boxed))
-}
+  boxed = overlapped_by(boxes, index)
+  prove every box in boxes { is_hot(box, root, density) and cuts_none(box.rect, index) }
+  prove every cell in cells {
+    if boxed.has(cell.rect) {
+      any box in boxes { encloses(box.rect, cell.rect) }
+    } else {
+      every box in boxes { not overlaps(box.rect, cell.rect) }
+    }
+  }
 
-// Makes a hot spot of each cell that isn't in a box.
-fn spots_except(cells: [Cell], boxed: Set<Rect>) -> List<HotSpot> {
-  cells
-    .map(cell => HotSpot { rect: cell.rect, guaranteed: cell.guaranteed })
-    .filter(spot => not boxed.has(spot.rect))
+  ranked(boxes + spots_except(cells, boxed))
 }
 
 // Those of the rectangles that meet the density, each once.
@@ -106,4 +110,41 @@ fn without_overlaps(boxes: [HotSpot]) -> List<HotSpot> {
   }
 
   taken
+}
+
+fn overlapped_by(boxes: [HotSpot], index: RectIndex) -> Set<Rect> {
+  claim every rect: Rect {
+    result.has(rect) == (holds(index, rect) and any box in boxes { overlaps(box.rect, rect) })
+  }
+
+  var found = Set<Rect>()
+  for at, box in boxes {
+    invariant every rect: Rect {
+      found.has(rect)
+        == (holds(index, rect) and any done in boxes[..at] { overlaps(done.rect, rect) })
+    }
+
+    found.extend(index.overlapping(box.rect))
+  }
+
+  found
+}
+
+// Makes a hot spot of each cell that isn't in a box.
+fn spots_except(cells: [Cell], boxed: Set<Rect>) -> List<HotSpot> {
+  proved require are_apart(cells, spot => spot.rect)
+  claim are_apart(result, spot => spot.rect)
+  claim every spot in result {
+    not boxed.has(spot.rect) and any cell in cells {
+      cell.rect == spot.rect and cell.guaranteed == spot.guaranteed
+    }
+  }
+
+  claim every cell in cells {
+    boxed.has(cell.rect) or any spot in result { spot.rect == cell.rect }
+  }
+
+  cells
+    .map(cell => HotSpot { rect: cell.rect, guaranteed: cell.guaranteed })
+    .filter(spot => not boxed.has(spot.rect))
 }
