@@ -267,8 +267,8 @@ pub fn DensityMap.merge(edit self, other: DensityMap) fails BadMerge {
   if @region() != other.region() { fail :different_regions }
   if other.total() > max_merged_total - @total() { fail :too_many_points }
 
-  now = merging.Plan { threshold: @split_threshold, node_count: @node_count }
-  merging.Plan { threshold, node_count } = merging.plan(@root, other.root, now, @node_budget)
+  plan = merging.plan_without_rise(@root, other.root, @split_threshold, @node_budget, @node_count)
+    else merging.plan_with_rise(@root, other.root, @split_threshold, @node_budget)
   prove every tried: Int {
     merge_proofs.merged_size(@root, other.root, tried)
       == cells_called_for(@root, other.root, @root.tile, tried)
@@ -276,16 +276,21 @@ pub fn DensityMap.merge(edit self, other: DensityMap) fails BadMerge {
     merge_proofs.size_is_called_for(@root, other.root, tried)
   }
 
-  prove if threshold > @split_threshold {
-    is_within_ceiling(threshold, @root.tile, @total() + other.total(), @node_budget)
+  prove if plan.threshold > @split_threshold {
+    is_within_ceiling(plan.threshold, @root.tile, @total() + other.total(), @node_budget)
   } by {
-    merge_proofs.merged_nodes_need_points(@root, other.root, threshold - 1, longer_side(@root.tile))
+    merge_proofs.merged_nodes_need_points(
+      @root,
+      other.root,
+      plan.threshold - 1,
+      longer_side(@root.tile),
+    )
   }
 
-  proof quadtree.stays_refined(@root, @split_threshold, threshold)
-  merging.merge_into(edit @root, other.root, threshold)
-  @split_threshold = threshold
-  @node_count = node_count
+  proof quadtree.stays_refined(@root, @split_threshold, plan.threshold)
+  merging.merge_into(edit @root, other.root, plan.threshold)
+  @split_threshold = plan.threshold
+  @node_count = plan.node_count
   @accepted = proof_only(@accepted + other.accepted)
   @is_merged = proof_only(true)
 }

@@ -152,11 +152,6 @@ pub fn Node.split(tile: Tile, weight: Int, take children: List<Node>) -> Node {
   Node { tile, count, weight, children, weight_floor }
 }
 
-// A leaf's quarters are empty.
-pub fn Node.into_quarters(take self) -> List<Node> {
-  if @children.is_empty() { empty_quarters(@tile) } else { @children }
-}
-
 // Counts a point in the leaf that has it, which splits if its count has reached the threshold.
 pub fn Node.add(edit self, point: Point, threshold: Int, has_room: Bool) -> Outcome {
   proved require @tile.has(point), threshold >= 1
