@@ -7,7 +7,7 @@ pub module
 
 must only panic explicitly
 
-part saving_laws
+part saved_layout, saving_laws
 
 import ./cell_proofs
 import ./envelope
@@ -295,32 +295,13 @@ pub fn DensityMap.merge(edit self, other: DensityMap) fails BadMerge {
   @is_merged = proof_only(true)
 }
 
-spec fn saved_settings(map: DensityMap) -> [Int] {
-  Rect { x0, y0, x1, y1 } = map.region()
-  [x0, y0, x1, y1, map.node_budget, map.split_at, map.split_threshold]
-}
-
-spec fn saved_numbers(map: DensityMap) -> [Int] {
-  saved_settings(map) + quadtree.all_weights(map.root)
-}
-
-// The region, the budget and the two thresholds are saved before the weights.
-const first_weight_at = 7
-
 // Returns bytes to store, which are the same on every machine. README.md gives their format.
 pub fn DensityMap.to_bytes(self) -> List<u8> {
   claim result.size == 76 + 8 * @node_count
   claim envelope.unpack(result) == saved_numbers(self)
 
-  Rect { x0, y0, x1, y1 } = @region()
-  var numbers: List<Int> = [x0, y0, x1, y1, @node_budget, @split_at, @split_threshold]
-  @root.list_weights(edit numbers)
-  envelope.pack(numbers)
+  envelope.pack(@to_numbers())
 }
-
-// A forged total near the largest Int would make `add` overflow. A real map can only get here by
-// adding over 3 * 10^18 points, one at a time.
-const max_loaded_total = 1 << 62
 
 // Makes a map again from what `to_bytes` returned. The bytes may come from anywhere.
 pub fn DensityMap.from_bytes(bytes: [u8]) -> DensityMap fails BadBytes {
@@ -338,49 +319,11 @@ pub fn DensityMap.from_bytes(bytes: [u8]) -> DensityMap fails BadBytes {
   }
 
   numbers = envelope.unpack(bytes)
-  prove every saved: DensityMap {
-    if numbers == saved_numbers(saved) {
-      load_proofs.is_listed_at(saved.root, numbers, first_weight_at)
-        and numbers.size == first_weight_at + saved.node_count
-    }
-  } by {
-    load_proofs.weights_are_listed(saved.root, saved_settings(saved), [], numbers)
-  }
-
-  [x0, y0, x1, y1, node_budget, split_at, split_threshold, total, ..] =
-    numbers else fail :breaks_rules
-  region = Rect(x0, y0, x1, y1)
-  if region.is_empty() or not is_measurable(region) { fail :breaks_rules }
-  if not (1 <= split_at <= split_threshold and 0 <= total <= max_loaded_total) {
-    fail :breaks_rules
-  }
-
-  node_count = numbers.size - first_weight_at
-  if node_count > node_budget or total > i128(split_threshold) * node_budget { fail :breaks_rules }
-  is_over_ceiling = i128(split_threshold - 1) * node_budget > i128(count_levels(region)) * total * 4
-  if split_threshold > split_at and is_over_ceiling { fail :breaks_rules }
-
-  var at: Size = first_weight_at
-  root = loading.read_family(numbers, edit at, region, split_threshold)
-  if at != numbers.size { fail :breaks_rules }
-
-  prove every rect: Rect {
-    count_enclosed(root, rect)
-      <= true_count(stand_in_points(root), rect)
-      <= count_overlapped(root, rect)
-  } by {
-    load_proofs.stand_ins_fit(root, rect)
-  }
-
-  DensityMap {
-    node_budget,
-    node_count,
-    split_threshold,
-    split_at,
-    accepted: proof_only(stand_in_points(root)),
-    is_merged: proof_only(not is_capped(root, split_threshold)),
-    root,
-  }
+  proof saved_weights_are_listed(numbers)
+  summary = read_summary(numbers)
+  if not summary.keeps_rules() { fail :breaks_rules }
+  root = loading.read_tree(numbers, first_weight_at, summary.region, summary.split_threshold)
+  loaded_map(summary, root)
 }
 
 // Lists every cell, each before its quarters. A cell that's one unit wide or high splits into two

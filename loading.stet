@@ -5,10 +5,19 @@ import ./geometry { Tile, is_divisible, longer_side, quarter }
 import ./load_proofs { is_alike, is_saved_at }
 import ./quadtree { Node, family_size, is_folded, is_refined }
 
+// Reads the tree whose weights start at `start`. It fails if any are left over.
+pub fn read_tree(weights: [Int], start: Size, region: Tile, threshold: Int) -> Node fails BadBytes {
+  proved require threshold >= 1
+
+  var at: Size = start
+  root = read_family(weights, edit at, region, threshold)
+  if at != weights.size { fail :breaks_rules }
+  root
+}
+
 // Reads the family whose weights start at `at`, and moves past them. The tree's shape isn't saved,
 // since a node is split just when its weight reaches the threshold.
-pub fn read_family(weights: [Int], edit at: Size, tile: Tile, threshold: Int) -> Node
-    fails BadBytes {
+fn read_family(weights: [Int], edit at: Size, tile: Tile, threshold: Int) -> Node fails BadBytes {
   proved require threshold >= 1
   claim if succeeds {
     result.tile == tile
