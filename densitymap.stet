@@ -24,20 +24,39 @@ import ./quadtree {
 }
 import ./raster
 
+// A place, which is made by `Point(x, y)`.
 pub type Point = geometry.Point
 
-// The points with x0 <= x < x1 and y0 <= y < y1.
+// `Rect(x0, y0, x1, y1)` has the points with x0 <= x < x1 and y0 <= y < y1.
 pub type Rect = geometry.Rect
 
+// A rectangle's true count is at least `lower` and at most `upper`.
 pub type Bounds = quadtree.Bounds
+
+// One cell of a map, with its `rect` and whether it `is_split` into four quarters. It holds `count`
+// points itself. `guaranteed` adds those of the cells inside it, so that many certainly fell there.
 pub type Cell = quadtree.Cell
+
+// So many `points` for each `per_area` square units. Both are at least 1, and `per_area` is 1 if
+// it's left out.
 pub type Density = hot_spots.Density
+
+// A `rect` that meets a density, and needn't be a cell. At least `guaranteed` points fell in it.
 pub type HotSpot = joining.HotSpot
+
+// Estimated counts for `columns` by `rows` pixels, which `at(column, row)` reads. `counts` has one
+// row after another, starting from the view's lowest x and y.
 pub type Raster = raster.Raster
+
+// Why `raster` refused a view.
 pub type BadRaster = raster.BadRaster
+
+// Why `from_bytes` refused some bytes. README.md lists the cases.
 pub type BadBytes = envelope.BadBytes
+
 pub type Positive = Int where it >= 1
 
+// The counts of a region's points, in a tree that has one node for each cell.
 pub type DensityMap {
   root: Node,
   // The most cells that the map may have, counting those that have been split.
@@ -372,6 +391,15 @@ pub fn DensityMap.bounds(self, rect: Rect) -> Bounds {
   @root.bounds(rect)
 }
 
+// Unlike `are_apart`, this doesn't rest on `overlaps`, which the code uses too.
+spec fn no_point_is_in_two(rects: [Rect]) -> Bool {
+  every i in 0..rects.size {
+    every j in 0..i {
+      every point: Point { not (rects[i].has(point) and rects[j].has(point)) }
+    }
+  }
+}
+
 // Lists the cells whose guaranteed counts meet a density, densest first. Where such cells are
 // nested it gives only the smallest, so no two hot spots overlap.
 pub fn DensityMap.hot_spots(self, density: Density) -> List<Cell> {
@@ -381,15 +409,7 @@ pub fn DensityMap.hot_spots(self, density: Density) -> List<Cell> {
   // There are no false alarms: that many points really did land there.
   claim every spot in result { spot.guaranteed <= true_count(@accepted, spot.rect) }
 
-  // No point is in two of them.
-  claim every i in 0..result.size {
-    every j in 0..i {
-      every point: Point {
-        not (result[i].rect.has(point) and result[j].rect.has(point))
-      }
-    }
-  }
-
+  claim no_point_is_in_two(result.map(spot => spot.rect))
   claim every at in 1..result.size {
     hot_spots.per_unit(result[at - 1]) >= hot_spots.per_unit(result[at])
   }
@@ -398,7 +418,7 @@ pub fn DensityMap.hot_spots(self, density: Density) -> List<Cell> {
 }
 
 // Lists the hot spots with each group joined into the smallest rectangle around it that cuts no hot
-// cell, largest guaranteed count first. README.md says how cells are grouped. A rectangle is left
+// cell, largest guaranteed count first. NOTES.md says how cells are grouped. A rectangle is left
 // out if it falls short of the density or overlaps an earlier one. A cell that's in no rectangle is
 // listed as it is.
 pub fn DensityMap.joined_hot_spots(self, density: Density) -> List<HotSpot> {
@@ -412,15 +432,7 @@ pub fn DensityMap.joined_hot_spots(self, density: Density) -> List<HotSpot> {
   claim every spot in result { spot.guaranteed == count_enclosed(@root, spot.rect) }
   claim every spot in result { meets(density, spot.guaranteed, spot.rect) }
 
-  // No point is in two of them.
-  claim every i in 0..result.size {
-    every j in 0..i {
-      every point: Point {
-        not (result[i].rect.has(point) and result[j].rect.has(point))
-      }
-    }
-  }
-
+  claim no_point_is_in_two(result.map(spot => spot.rect))
   claim every at in 1..result.size { joining.comes_before(result[at - 1], result[at]) }
 
   joining.find(@root, density)
