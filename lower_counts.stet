@@ -4,14 +4,18 @@
 import ./geometry { Rect, around, encloses, has_sides_from, overlaps }
 import ./quadtree { Node, count_enclosed, whole_families }
 
-// What's been counted for some rectangles, and the families that they may still differ on.
-type Progress { shared: Int, open: List<read Node> }
+// A count that's partly done for some rectangles. They all have the `shared` points, and may still
+// differ on the `undecided` families.
+type PartialCount { shared: Int, undecided: List<read Node> }
 
-spec fn final_count(progress: Progress, rect: Rect) -> Int {
-  progress.shared + progress.open.sum(node => count_enclosed(node, rect))
+spec fn final_count(partial: PartialCount, rect: Rect) -> Int {
+  partial.shared + partial.undecided.sum(node => count_enclosed(node, rect))
 }
 
-spec fn most(progress: Progress) -> Int { progress.shared + progress.open.sum(node => node.weight) }
+// No count can end up higher than this, which is how the sums are proved not to overflow.
+spec fn highest_count(partial: PartialCount) -> Int {
+  partial.shared + partial.undecided.sum(node => node.weight)
+}
 
 // Gives each different rectangle once, with its lower count.
 pub fn of_all(root: Node, rects: [Rect]) -> List<(Rect, Int)> {
@@ -20,11 +24,13 @@ pub fn of_all(root: Node, rects: [Rect]) -> List<(Rect, Int)> {
     any counted in result { counted.0 == rect }
   }
 
-  finish(rects, Progress { shared: 0, open: [root] })
+  count_each(rects, PartialCount { shared: 0, undecided: [root] })
 }
 
-fn finish(rects: [Rect], before: Progress) -> List<(Rect, Int)> {
-  proved require before.shared >= 0, most(before) <= Int.max_value()
+// Counts what the rectangles share, and then carries on for each of two parts, until those in a
+// part are all the same.
+fn count_each(rects: [Rect], before: PartialCount) -> List<(Rect, Int)> {
+  proved require before.shared >= 0, highest_count(before) <= Int.max_value()
   claim every (rect, count) in result { rects.has(rect) and count == final_count(before, rect) }
   claim every rect in rects {
     any counted in result { counted.0 == rect }
@@ -35,42 +41,73 @@ fn finish(rects: [Rect], before: Progress) -> List<(Rect, Int)> {
 
   if rects.is_empty() { return [] }
   (inner, outer) = (common_part(rects), around(rects))
-  var progress = Progress { shared: before.shared, open: [] }
-  for at, node in before.open {
-    invariant progress.shared >= 0 and (inner != outer or progress.open.is_empty())
-    invariant most(progress) <= before.shared + before.open[..at].sum(done => done.weight)
-    invariant every rect in rects {
-      final_count(progress, rect)
-        == before.shared + before.open[..at].sum(done => count_enclosed(done, rect))
-    }
+  partial = before.narrowed(inner, outer)
+  if inner == outer { return [(outer, partial.shared)] }
 
-    progress.take_in(node, inner, outer)
+  (near, far) = divided(rects, inner, outer)
+
+  // allow(deep-input): each level halves one of the four spreads, so there are at most 256.
+  count_each(near, partial) + count_each(far, partial)
+}
+
+// Divides the rectangles in two, by the side where they differ most.
+fn divided(rects: [Rect], inner: Rect, outer: Rect) -> (List<Rect>, List<Rect>) {
+  proved require inner != outer, encloses(outer, inner)
+  proved require has_sides_from(inner, rects), has_sides_from(outer, rects)
+  claim result.0.size < rects.size and result.1.size < rects.size
+  claim every rect: Rect {
+    rects.has(rect) == (result.0.has(rect) or result.1.has(rect))
   }
 
-  if inner == outer { return [(outer, progress.shared)] }
-
-  // They're parted on the side where they differ most.
   spreads = margins(outer, inner)
   side = spreads.find_max_by(spread => spread) else panic("a rectangle has four sides")
   near = rects.filter(rect => margins(outer, rect)[side] <= spreads[side] / 2)
   far = rects.filter(rect => margins(outer, rect)[side] > spreads[side] / 2)
+  (near, far)
+}
 
-  // allow(deep-input): each level halves one of the four spreads, so there are at most 256.
-  finish(near, progress) + finish(far, progress)
+spec fn is_between(rect: Rect, inner: Rect, outer: Rect) -> Bool {
+  encloses(outer, rect) and encloses(rect, inner)
+}
+
+// Decides all that's the same for every rectangle between `inner` and `outer`.
+fn PartialCount.narrowed(self, inner: Rect, outer: Rect) -> PartialCount {
+  proved require @shared >= 0, highest_count(self) <= Int.max_value()
+  claim result.shared >= 0 and highest_count(result) <= highest_count(self)
+  claim if inner == outer { result.undecided.is_empty() }
+  claim every rect: Rect {
+    if is_between(rect, inner, outer) { final_count(result, rect) == final_count(self, rect) }
+  }
+
+  var partial = PartialCount { shared: @shared, undecided: [] }
+  for at, node in @undecided {
+    invariant partial.shared >= 0 and (inner != outer or partial.undecided.is_empty())
+    invariant highest_count(partial) <= @shared + @undecided[..at].sum(done => done.weight)
+    invariant every rect: Rect {
+      if is_between(rect, inner, outer) {
+        final_count(partial, rect)
+          == @shared + @undecided[..at].sum(done => count_enclosed(done, rect))
+      }
+    }
+
+    partial.take_in(node, inner, outer)
+  }
+
+  partial
 }
 
 // Counts as much of a family as is the same for every rectangle between `inner` and `outer`.
-fn Progress.take_in(edit self, node: Node, inner: Rect, outer: Rect) {
+fn PartialCount.take_in(edit self, node: Node, inner: Rect, outer: Rect) {
   from node
-  proved require @shared >= 0, most(self) + node.weight <= Int.max_value()
-  claim @shared >= 0 and most(self) <= most(old self) + node.weight
+  proved require @shared >= 0, highest_count(self) + node.weight <= Int.max_value()
+  claim @shared >= 0 and highest_count(self) <= highest_count(old self) + node.weight
   claim every rect: Rect {
-    if encloses(outer, rect) and encloses(rect, inner) {
+    if is_between(rect, inner, outer) {
       final_count(self, rect) == final_count(old self, rect) + count_enclosed(node, rect)
     }
   }
 
-  claim if inner == outer { @open.size == old @open.size }
+  claim if inner == outer { @undecided.size == old @undecided.size }
 
   prove every rect: Rect {
     if node.weight == 0 or not overlaps(rect, node.tile) {
@@ -86,12 +123,13 @@ fn Progress.take_in(edit self, node: Node, inner: Rect, outer: Rect) {
   if encloses(inner, node.tile) {
     @shared += node.weight
   } else if encloses(outer, node.tile) {
-    @open.push(node)
+    @undecided.push(node)
   } else {
     for at, child in node.children {
-      invariant most(self) <= most(old self) + node.children[..at].sum(done => done.weight)
+      invariant highest_count(self)
+        <= highest_count(old self) + node.children[..at].sum(done => done.weight)
       invariant every rect: Rect {
-        if encloses(outer, rect) and encloses(rect, inner) {
+        if is_between(rect, inner, outer) {
           final_count(self, rect)
             == final_count(old self, rect)
               + node.children[..at].sum(done => count_enclosed(done, rect))
@@ -103,11 +141,15 @@ fn Progress.take_in(edit self, node: Node, inner: Rect, outer: Rect) {
   }
 }
 
-// Its corners are swapped if they have no point in common.
+// Its corners may be swapped if they have no point in common. That's safe, since it's only ever
+// compared one side at a time. It then encloses no tile, which is right, as no tile is in them all.
 fn common_part(rects: [Rect]) -> Rect {
   proved require not rects.is_empty()
   claim every rect in rects { encloses(rect, result) }
   claim has_sides_from(result, rects)
+  claim every tile: Rect {
+    encloses(result, tile) == every rect in rects { encloses(rect, tile) }
+  }
 
   var part = rects[0]
   for rect in rects {
