@@ -199,7 +199,7 @@ test "huge counts are joined in the far corner of the largest region" {
   expect joined(map) == [(box, map.bounds(box).lower)]
 }
 
-test "each of five buttons gets one box, as in the README" {
+test "each of five buttons gets one box" {
   clicks = map_of(screen, button_clicks(), node_budget: 5000)
   expect unjoined(clicks, Density { points: 4 }).size == 2127
   expect joined(clicks, Density { points: 4 }) == [

@@ -34,7 +34,7 @@ pub fn five_in_first_corner(node_budget: Int = 100) -> DensityMap {
 
 pub fn four_in_last_corner() -> DensityMap { map_of(square(4), repeated(4, [(3, 3)]), split_at: 2) }
 
-// The clicks in the README's example of joining.
+// Clicks that are spread evenly over a row of five buttons, each 120 by 40.
 pub fn button_clicks() -> List<Point> {
   var rng = random.new(1)
   List.filled_by(200_000, _ => {
