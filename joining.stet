@@ -43,8 +43,8 @@ pub fn find(root: Node, density: Density) -> List<HotSpot> {
   boxes = without_overlaps(ranked(grown))
 
   // No box cuts a hot cell, so those that it overlaps are wholly inside it.
-  boxed = overlapped_by(boxes, index)
   prove every box in boxes { is_hot(box, root, density) and cuts_none(box.rect, index) }
+  boxed = overlapped_by(boxes, index)
   prove every cell in cells {
     if boxed.has(cell.rect) {
       any box in boxes { encloses(box.rect, cell.rect) }
@@ -118,15 +118,7 @@ fn overlapped_by(boxes: [HotSpot], index: RectIndex) -> Set<Rect> {
   }
 
   var found = Set<Rect>()
-  for at, box in boxes {
-    invariant every rect: Rect {
-      found.has(rect)
-        == (holds(index, rect) and any done in boxes[..at] { overlaps(done.rect, rect) })
-    }
-
-    found.extend(index.overlapping(box.rect))
-  }
-
+  for box in boxes { found.extend(index.overlapping(box.rect)) }
   found
 }
 

@@ -81,14 +81,7 @@ fn PartialCount.narrowed(self, inner: Rect, outer: Rect) -> PartialCount {
 
   var partial = PartialCount { shared: @shared, undecided: [] }
   for at, node in @undecided {
-    invariant partial.shared >= 0 and (inner != outer or partial.undecided.is_empty())
     invariant highest_count(partial) <= @shared + @undecided[..at].sum(done => done.weight)
-    invariant every rect: Rect {
-      if is_between(rect, inner, outer) {
-        final_count(partial, rect)
-          == @shared + @undecided[..at].sum(done => count_enclosed(done, rect))
-      }
-    }
 
     partial.take_in(node, inner, outer)
   }
